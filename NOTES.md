@@ -1,0 +1,20 @@
+# Notes
+
+## Open questions about the spec
+- **How long is "a full review period"?** It's taken to be one whole round that begins after the
+  total was last disturbed. A round ends when every core has flushed at least once in it. That's
+  the shortest wait that has every core flush after the disturbance, whatever their order.
+- **What disturbs a total of zero?** The spec names a total that rises and falls back. Two more
+  things are counted, since an object could otherwise be freed while it's in use: a weak lookup,
+  and a flush of changes that cancel each other out.
+- **Are the cores threads?** The spec says "simulated", so a core is a number that the caller passes,
+  and the caller says when each one flushes. The package starts no threads and has no timer.
+
+## Rules that must always hold
+1. My object is never freed while I hold a reference to it, whichever cores took and dropped it.
+2. An object is freed only after every core has flushed, and its total has stayed at zero,
+   undisturbed, for a full round. A total that rises and falls back starts that wait again.
+3. A weak lookup gives me the very object that I asked for, which stays until I release it, or
+   tells me that it's gone. It never gives me another object, and what's gone stays gone.
+4. An object that nobody holds or looks up is freed, exactly once, if the cores keep flushing.
+5. Taking and dropping references to a few objects writes to no shared counter until I flush.

@@ -1,0 +1,126 @@
+fn expect_nothing_freed(edit cache: Refcache<Text>, flushes: [Int]) {
+  for core in flushes { expect cache.flush(core) == [] }
+}
+
+fn expect_freed_in_three_rounds(edit cache: Refcache<Text>, names: [Text]) {
+  freed = cache.flush_all() + cache.flush_all() + cache.flush_all()
+  expect freed.sorted() == names
+}
+
+test "an object is freed one full round after the round in which its total came to zero" {
+  var cache = Refcache<Text>.new(2)
+  algebra = cache.insert("Algebra")
+  cache.release(0, algebra)
+  expect_nothing_freed(edit cache, [0, 1, 1])
+  expect cache.round() == 2 and cache.candidates() == 1 and cache.size() == 1
+  expect cache.flush(0) == ["Algebra"]
+  expect cache.round() == 3 and cache.candidates() == 0 and cache.size() == 0
+}
+
+test "nothing is freed while one core hasn't flushed" {
+  var cache = Refcache<Text>.new(3)
+  algebra = cache.insert("Algebra")
+  cache.release(0, algebra)
+  expect_nothing_freed(edit cache, [0, 1, 2])
+  for _ in 0..100 { expect_nothing_freed(edit cache, [0, 1]) }
+  expect cache.flush(2) == ["Algebra"]
+}
+
+test "a total of zero isn't believed while another core has a reference pending" {
+  var cache = Refcache<Text>.new(2)
+  first = cache.insert("Algebra")
+  expect_nothing_freed(edit cache, [1])
+  second = cache.acquire(1, first)
+  cache.release(0, first)
+  expect_nothing_freed(edit cache, [0])
+  expect cache.candidates() == 1
+
+  expect_freed_in_three_rounds(edit cache, [])
+  expect cache.get(second) == "Algebra" and cache.candidates() == 0
+  cache.release(0, second)
+  expect_freed_in_three_rounds(edit cache, ["Algebra"])
+}
+
+test "a reference that two cores pass back and forth survives, though its total never leaves zero" {
+  var cache = Refcache<Text>.new(2)
+  first = cache.insert("Algebra")
+  var held = cache.acquire(1, first)
+  cache.release(0, first)
+  expect_nothing_freed(edit cache, [0])
+
+  // One core's +1 is always pending, and it's canceled by a -1 just before that core flushes.
+  for turn in 0..20 {
+    taker = turn % 2
+    next = cache.acquire(taker, held)
+    cache.release(1 - taker, replace(edit held, next))
+    expect_nothing_freed(edit cache, [1 - taker])
+    expect cache.slots[held.index].total.count == 0
+  }
+
+  cache.release(0, held)
+  expect_freed_in_three_rounds(edit cache, ["Algebra"])
+}
+
+test "a total that rises and falls back restarts the review" {
+  var cache = Refcache<Text>.new(2)
+  first = cache.insert("Algebra")
+  expect_nothing_freed(edit cache, [1])
+  second = cache.acquire(1, first)
+  cache.release(0, first)
+  expect_nothing_freed(edit cache, [0])  // The total is 0 as round 1 ends.
+  expect_nothing_freed(edit cache, [1])  // It's 1.
+  cache.release(0, second)
+  expect_nothing_freed(edit cache, [0])  // It's 0 again as round 2 ends.
+  expect cache.flush_all() == ["Algebra"]
+}
+
+test "a total can be negative while the object is in use" {
+  var cache = Refcache<Text>.new(2)
+  first = cache.insert("Algebra")
+  second = cache.acquire(1, first)
+  third = cache.acquire(1, first)
+  cache.release(0, first)
+  cache.release(0, second)
+  expect_nothing_freed(edit cache, [0])
+  expect cache.slots[third.index].total.count == -1
+
+  expect_freed_in_three_rounds(edit cache, [])
+  cache.release(1, third)
+  expect_freed_in_three_rounds(edit cache, ["Algebra"])
+}
+
+test "a core writes to no shared total until it flushes, or its table overflows" {
+  var cache = Refcache<Text>.new(1, table_size: 3), refs = List<Ref<Text>>()
+  for name in ["a", "b", "c", "d"] { refs.push(cache.insert(name)) }
+  for n in 0..300 { refs.push(cache.acquire(0, refs[n % 3])) }
+  expect cache.shared_writes == 0
+
+  refs.push(cache.acquire(0, refs[3]))
+  expect cache.shared_writes == 3 and cache.round() == 1
+  expect_nothing_freed(edit cache, [0])
+  expect cache.shared_writes == 4
+
+  for ref in take refs { cache.release(0, ref) }
+  expect_freed_in_three_rounds(edit cache, ["a", "b", "c", "d"])
+}
+
+test "an edit through one reference is seen through another, and in the freed object" {
+  var cache = Refcache<Text>.new(2)
+  first = cache.insert("Algebra")
+  second = cache.acquire(1, first)
+  cache.get(first).add(" II")
+  expect cache.get(second) == "Algebra II"
+  cache.release(0, first)
+  cache.release(1, second)
+  expect_freed_in_three_rounds(edit cache, ["Algebra II"])
+}
+
+test "a freed object's memory is used again" {
+  var cache = Refcache<Text>.new(2)
+  for n in 0..50 {
+    cache.release(n % 2, cache.insert("seminar {n}"))
+    expect_freed_in_three_rounds(edit cache, ["seminar {n}"])
+  }
+
+  expect cache.slots.size == 1
+}

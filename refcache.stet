@@ -16,6 +16,13 @@ import ./total { Total }
 // released exactly once, on any core. Use it only with the Refcache that it came from.
 pub unique type Ref<T: Any> { index: Size, generation: Size } must finish
 
+// Names an object without keeping it alive. Use it only with the Refcache that it came from.
+pub type Weak<T: Any> { index: Size, generation: Size }
+
+pub Weak is Equal
+
+pub type Lookup<T: Any> = found(Ref<T>) | gone
+
 // The generation counts the objects that have been freed from this slot.
 type Slot<T: Owned + Any> { generation: Size, total: Total, value: T? }
 
@@ -31,7 +38,13 @@ pub type Refcache<T: Owned + Any> {
   pub readonly shared_writes: Size,
 }
 
-// `table_size` is how many different objects a core can touch between flushes without any write to
+pub fn Ref.weak(self) -> Weak<T> { Weak { index: @index, generation: @generation } }
+
+// Gives a reference up without releasing it, so that its object is never freed. It's for an object
+// that should live as long as its Refcache, and for references that are left after `close`.
+pub fn Ref.forget(take self) { Ref { .. } = take self }
+
+// `table_size` is how many different objects a core can touch between flushes without changing
 // a shared total. One more makes it add its changes to the totals early.
 pub fn Refcache.new(cores: Size, table_size: Size = 64) -> Refcache<T> {
   require cores >= 1, table_size >= 1
@@ -94,6 +107,30 @@ pub inline fn Refcache.release(edit self, core: Int, take ref: Ref<T>) {
   @record(core, index, -1)
 }
 
+// Takes a reference, on this core, to an object that hasn't been freed. That revives one that's
+// under review, at the cost of at most one shared write in a round.
+pub inline fn Refcache.lookup(edit self, core: Int, weak: Weak<T>) -> Lookup<T> {
+  require 0 <= core < @cores()
+
+  if not @has(weak) { return :gone }
+
+  // This core may already have flushed in this round, so the review can't wait for its table.
+  if @slots[weak.index].total.disturb(@rounds.current) { @shared_writes += 1 }
+  @record(core, weak.index, 1)
+  :found(Ref { index: weak.index, generation: weak.generation })
+}
+
+// Whether a lookup would find the object. Asking doesn't disturb its review.
+pub fn Refcache.has(self, weak: Weak<T>) -> Bool {
+  weak.index < @slots.size and @slots[weak.index].generation == weak.generation
+}
+
+// Returns an object's shared total, or none if it's gone. The total leaves out pending changes, so
+// it's only for watching the counter work: an object that's in use can have any total.
+pub fn Refcache.shared_total(self, weak: Weak<T>) -> Int? {
+  if @has(weak) { @slots[weak.index].total.count } else { none }
+}
+
 // Adds a core's pending changes to the shared totals. Every core has to keep calling this, even an
 // idle one, or nothing is freed. The flush that ends a round reviews the candidates, and returns
 // the objects that it freed, in no particular order.
@@ -112,11 +149,21 @@ pub fn Refcache.flush_all(edit self) -> List<T> {
   freed
 }
 
+// Ends the Refcache, and returns every object that hasn't been freed, held or not. One whose
+// objects contain Refs has to end this way. Any other can just be dropped.
+pub fn Refcache.close(take self) -> List<T> {
+  Refcache { slots, .. } = take self
+  var objects = List<T>()
+  for slot in take slots {
+    if take slot.value is some(value) { objects.push(value) }
+  }
+
+  objects
+}
+
 // A Ref keeps its slot from being freed, so a mismatch means that it isn't one of ours.
 fn Refcache.check_owner(self, ref: Ref<T>) {
-  if ref.index >= @slots.size or @slots[ref.index].generation != ref.generation {
-    panic("this Ref is from another Refcache")
-  }
+  if not @has(ref.weak()) { panic("this Ref is from another Refcache") }
 }
 
 inline fn Refcache.record(edit self, core: Int, index: Size, change: Int) {

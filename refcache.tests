@@ -54,7 +54,7 @@ test "a reference that two cores pass back and forth survives, though its total 
     next = cache.acquire(taker, held)
     cache.release(1 - taker, replace(edit held, next))
     expect_nothing_freed(edit cache, [1 - taker])
-    expect cache.slots[held.index].total.count == 0
+    expect cache.shared_total(held.weak()) == 0
   }
 
   cache.release(0, held)
@@ -82,7 +82,7 @@ test "a total can be negative while the object is in use" {
   cache.release(0, first)
   cache.release(0, second)
   expect_nothing_freed(edit cache, [0])
-  expect cache.slots[third.index].total.count == -1
+  expect cache.shared_total(third.weak()) == -1
 
   expect_freed_in_three_rounds(edit cache, [])
   cache.release(1, third)
@@ -123,4 +123,51 @@ test "a freed object's memory is used again" {
   }
 
   expect cache.slots.size == 1
+}
+
+// Inserts an object and drops its only reference, on core 0.
+fn Refcache.insert_unheld(edit self, take value: T) -> Weak<T> {
+  ref = @insert(value)
+  weak = ref.weak()
+  @release(0, ref)
+  weak
+}
+
+test "a lookup revives a candidate, even on a core that has already flushed in its last round" {
+  var cache = Refcache<Text>.new(2)
+  weak = cache.insert_unheld("Algebra")
+  expect_nothing_freed(edit cache, [0, 1, 1])
+  :found(ref) = cache.lookup(1, weak) else panic("it's still under review")
+
+  expect_freed_in_three_rounds(edit cache, [])
+  expect cache.get(ref) == "Algebra" and cache.shared_total(weak) == 1
+  cache.release(0, ref)
+  expect_freed_in_three_rounds(edit cache, ["Algebra"])
+}
+
+test "lookups of a candidate restart its review, with one shared write between them" {
+  var cache = Refcache<Text>.new(2)
+  weak = cache.insert_unheld("Algebra")
+  expect_nothing_freed(edit cache, [0, 1])
+  writes_before = cache.shared_writes
+  for n in 0..100 {
+    :found(ref) = cache.lookup(n % 2, weak) else panic("it's still under review")
+    cache.release(n % 2, ref)
+  }
+
+  expect_nothing_freed(edit cache, [0, 1])
+  expect cache.shared_writes == writes_before + 1
+  expect cache.flush_all() == ["Algebra"]
+}
+
+test "a freed object stays gone when another takes its place" {
+  var cache = Refcache<Text>.new(2)
+  algebra = cache.insert_unheld("Algebra")
+  expect_freed_in_three_rounds(edit cache, ["Algebra"])
+  :gone = cache.lookup(0, algebra) else panic("it was freed")
+
+  botany = cache.insert_unheld("Botany")
+  expect botany.index == algebra.index and cache.has(botany)
+  :gone = cache.lookup(0, algebra) else panic("it was freed")
+  expect not cache.has(algebra) and cache.shared_total(algebra) is none
 }

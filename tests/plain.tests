@@ -1,0 +1,53 @@
+// A slow, plain version of the counter, written from the spec. Objects are numbered as they come.
+
+type Object {
+  total: Int = 1,
+  is_quiet: Bool = false,  // Its total has been an undisturbed zero since this round began.
+}
+
+pub type Plain {
+  table_size: Int,
+  tables: List<Map<Int, Int>>,
+  flushed_cores: Set<Int> = Set(),
+  objects: Map<Int, Object> = Map(),
+}
+
+pub fn Plain.new(cores: Size, table_size: Int) -> Plain {
+  Plain { table_size, tables: List.filled(cores, Map<Int, Int>()) }
+}
+
+pub fn Plain.insert(edit self, id: Int) { @objects[id] = Object {} }
+
+pub fn Plain.total(self, id: Int) -> Int? { @objects.get(id)?.total }
+
+pub fn Plain.change(edit self, core: Int, id: Int, change: Int) {
+  if not @tables[core].has(id) and @tables[core].size == @table_size { @publish(core) }
+  @tables[core].get_or_insert(id, 0) += change
+}
+
+pub fn Plain.lookup(edit self, core: Int, id: Int) -> Bool {
+  edit object = @objects.get(id) else return false
+  object.is_quiet = false
+  @change(core, id, 1)
+  true
+}
+
+pub fn Plain.flush(edit self, core: Int) -> List<Int> {
+  @publish(core)
+  @flushed_cores.add(core)
+  if @flushed_cores.size < @tables.size { return [] }
+
+  @flushed_cores = Set()
+  freed = @objects.filter_map((id, object) => if object.is_quiet { id } else { none })
+  @objects.retain((_, object) => not object.is_quiet)
+  for _, edit object in @objects { object.is_quiet = object.total == 0 }
+  freed
+}
+
+fn Plain.publish(edit self, core: Int) {
+  for id, change in replace(edit @tables[core], Map()) {
+    edit object = @objects.get(id) else panic("a freed object has no pending changes")
+    object.total += change
+    object.is_quiet = false
+  }
+}

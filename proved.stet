@@ -45,7 +45,6 @@ pub fn Object.change(edit self, core: Int, change: Int) {
   require 0 <= core < @pending.size, @held >= 1, change == 1 or change == -1
   claim @held == old @held + change
 
-  proof has_entry_or_adds_nothing(@has_entry, @pending)
   @has_entry[core] = true
   @pending[core] += change
   @held += change
@@ -90,13 +89,6 @@ pub fn Object.flush(edit self, core: Int) -> Bool {
       and every round in @rounds.last_flushed_in { round > @total.disturbed_in })
 
   @empty_table(core)
-  proof has_entry_or_adds_nothing(@has_entry, @pending)
   round = @rounds.current
   @rounds.record_flush(core) and @total.is_queued and @total.review(round) is :free
-}
-
-proof fn has_entry_or_adds_nothing(has_entry: [Bool], pending: [Int]) {
-  require has_entry.size == pending.size
-  require every core, change in pending { change == 0 or has_entry[core] }
-  claim has_entry.has(true) or pending.sum() == 0
 }

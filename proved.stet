@@ -77,7 +77,8 @@ pub fn Object.empty_table(edit self, core: Int) {
 // Returns true if the object is freed.
 pub fn Object.flush(edit self, core: Int) -> Bool {
   require 0 <= core < @pending.size
-  claim @held == old @held
+  claim @held == old @held and not @has_entry[core]
+  claim @rounds.last_flushed_in[core] == old @rounds.current
 
   // Nobody holds a freed object, and no core has a change that could reach its slot's next one.
   claim if result { @held == 0 and not @has_entry.has(true) }

@@ -7,7 +7,6 @@
 
 pub module
 
-import hint
 import ./pending { Pending }
 import ./rounds { Rounds }
 import ./total { Total }
@@ -172,7 +171,6 @@ inline fn Refcache.record(edit self, core: Int, index: Size, change: Int) {
 
 // Emptying a full table doesn't count as a flush, so only `flush` ever frees an object.
 fn Refcache.spill_and_record(edit self, core: Int, index: Size, change: Int) {
-  hint.no_inline()
   @empty_table(core)
   if not @tables[core].add(index, change) { panic("an empty table has room") }
 }

@@ -22,7 +22,8 @@ pub Weak is Equal
 
 pub type Lookup<T: Any> = found(Ref<T>) | gone
 
-// The generation counts the objects that have been freed from this slot.
+// The generation goes up at each insert and each free. So it's odd in every Ref and Weak, and even
+// in a vacant slot, which none of them can match.
 type Slot<T: Owned + Any> { generation: Size, total: Total, value: T? }
 
 // Cores are numbered from 0. It's a caller's mistake, and a panic, to name one that isn't there.
@@ -77,6 +78,7 @@ pub fn Refcache.insert(edit self, take value: T) -> Ref<T> {
   }
 
   edit slot = @slots[index]
+  slot.generation += 1
   slot.total = Total.new()
   if replace(edit slot.value, value) is not none { panic("a vacant slot is empty") }
   Ref { index, generation: slot.generation }
@@ -85,7 +87,7 @@ pub fn Refcache.insert(edit self, take value: T) -> Ref<T> {
 // Returns the object itself and not a copy, so it can be edited in place.
 pub fn Refcache.get(self, ref: Ref<T>) -> edit T {
   @check_owner(ref)
-  @slots[ref.index].value else panic("this Ref is from another Refcache")
+  @slots[ref.index].value else panic("a Ref never matches a vacant slot")
 }
 
 // Takes another reference to an object, on this core.

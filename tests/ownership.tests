@@ -63,3 +63,15 @@ test "a reference that matches no object here is a panic" {
     ours.release(0, theirs.insert("Algebra"))
   }) fails tasks.StopReport { reason: :panic, .. }
 }
+
+test "another counter's weak reference doesn't find a vacant slot" {
+  var ours = Refcache<Text>.new(1), theirs = Refcache<Text>.new(1)
+  ours.release(0, ours.insert("Algebra"))
+  theirs.release(0, theirs.insert("Botany"))
+  expect ours.flush(0) + ours.flush(0) == ["Algebra"]
+  expect theirs.flush(0) + theirs.flush(0) == ["Botany"]
+
+  chemistry = theirs.insert("Chemistry")
+  expect not ours.has(chemistry.weak())
+  theirs.release(0, chemistry)
+}

@@ -66,13 +66,13 @@ and run it with `stet build demo/main.stet -o tmp/demo && tmp/demo`.
 
 ## Speed
 test/enrollment_week.stet makes 25.6 million lookups and releases on 64 cores, each of which flushes
-after 4,000. These times are from one thread of an x86-64 machine, and include the flushes.
+after 4,000. These times are from one thread of a shared machine, and include the flushes.
 
 | Courses in use | Time for a call | Shared writes |
 |-|-|-|
-| 8 | 2 to 3 ns | 1 in 530 calls |
-| 64 | 2 to 3 ns | 1 in 72 calls |
-| 100,000, evenly, so that tables always overflow | 10 ns | nearly every call |
+| 8 | about 4 ns | 1 in 530 calls |
+| 64 | about 4 ns | 1 in 72 calls |
+| 100,000, evenly, so that tables always overflow | about 16 ns | nearly every call |
 
 ## What's proved, and what's tested
 **Proved** (rounds.stet, total.stet and proved.stet), for any number of cores and any order of calls:

@@ -47,20 +47,53 @@ test "weak references can be copied, compared and used as keys" {
   cache.release(0, botany)
 }
 
+type CallOnCore = acquire | release | lookup | flush
+
 test "naming a core that isn't there is a panic" {
   core = each(-1, 2)
+  call = each(CallOnCore.all)
   sim.allow_panics(1)
   expect tasks.isolated(() => {
     var cache = Refcache<Text>.new(2)
-    cache.release(core, cache.insert("Algebra"))
+    ref = cache.insert("Algebra")
+    match call {
+      :acquire => cache.acquire(core, ref).forget()
+      :release => cache.release(core, cache.acquire(0, ref))
+      :lookup => if take cache.lookup(core, ref.weak()) is :found(found) { found.forget() }
+      :flush => _ = cache.flush(core)
+    }
+
+    ref.forget()
   }) fails tasks.StopReport { reason: :panic, .. }
 }
 
+type CallWithRef = get | acquire | release
+
+// Makes just that call, so that no other one can panic in its place.
+fn make_call(edit cache: Refcache<Text>, call: CallWithRef, take ref: Ref<Text>) {
+  match call {
+    :get => {
+      cache.get(ref).add(" II")
+      ref.forget()
+    }
+    :acquire => {
+      cache.acquire(0, ref).forget()
+      ref.forget()
+    }
+    :release => cache.release(0, ref)
+  }
+}
+
 test "a reference that matches no object here is a panic" {
+  call = each(CallWithRef.all)
+  has_other_object = each(false, true)
   sim.allow_panics(1)
   expect tasks.isolated(() => {
     var ours = Refcache<Text>.new(1), theirs = Refcache<Text>.new(1)
-    ours.release(0, theirs.insert("Algebra"))
+    if has_other_object { ours.insert("Botany").forget() }
+    theirs.release(0, theirs.insert("Chemistry"))
+    _ = theirs.flush(0) + theirs.flush(0)
+    make_call(edit ours, call, theirs.insert("Algebra"))
   }) fails tasks.StopReport { reason: :panic, .. }
 }
 

@@ -43,6 +43,9 @@ fn World.run(edit self, step: Step) {
   for holder in @holders { expect @cache.get(holder.ref) == holder.id }
   for id, history in @histories { expect @cache.shared_total(history.weak) == @plain.total(id) }
   expect @cache.size() == @histories.count(history => not history.is_freed)
+  expect @cache.round() == @plain.round
+  expect @cache.candidates() == @plain.candidates()
+  expect @cache.shared_writes == @plain.shared_writes
 }
 
 fn World.insert(edit self) {

@@ -2,7 +2,8 @@
 
 type Object {
   total: Int = 1,
-  is_quiet: Bool = false,  // Its total has been an undisturbed zero since this round began.
+  is_quiet: Bool = false,      // Its total has been an undisturbed zero since this round began.
+  is_candidate: Bool = false,  // Its total has been zero at some time since this round began.
 }
 
 pub type Plain {
@@ -10,6 +11,8 @@ pub type Plain {
   tables: List<Map<Int, Int>>,
   flushed_cores: Set<Int> = Set(),
   objects: Map<Int, Object> = Map(),
+  pub readonly round: Int = 1,
+  pub readonly shared_writes: Int = 0,
 }
 
 pub fn Plain.new(cores: Size, table_size: Int) -> Plain {
@@ -20,6 +23,8 @@ pub fn Plain.insert(edit self, id: Int) { @objects[id] = Object {} }
 
 pub fn Plain.total(self, id: Int) -> Int? { @objects.get(id)?.total }
 
+pub fn Plain.candidates(self) -> Int { @objects.count((_, object) => object.is_candidate) }
+
 pub fn Plain.change(edit self, core: Int, id: Int, change: Int) {
   if not @tables[core].has(id) and @tables[core].size == @table_size { @publish(core) }
   @tables[core].get_or_insert(id, 0) += change
@@ -27,6 +32,7 @@ pub fn Plain.change(edit self, core: Int, id: Int, change: Int) {
 
 pub fn Plain.lookup(edit self, core: Int, id: Int) -> Bool {
   edit object = @objects.get(id) else return false
+  if object.is_quiet { @shared_writes += 1 }
   object.is_quiet = false
   @change(core, id, 1)
   true
@@ -38,16 +44,23 @@ pub fn Plain.flush(edit self, core: Int) -> List<Int> {
   if @flushed_cores.size < @tables.size { return [] }
 
   @flushed_cores = Set()
+  @round += 1
   freed = @objects.filter_map((id, object) => if object.is_quiet { id } else { none })
   @objects.retain((_, object) => not object.is_quiet)
-  for _, edit object in @objects { object.is_quiet = object.total == 0 }
+  for _, edit object in @objects {
+    object.is_quiet = object.total == 0
+    object.is_candidate = object.total == 0
+  }
+
   freed
 }
 
 fn Plain.publish(edit self, core: Int) {
   for id, change in replace(edit @tables[core], Map()) {
     edit object = @objects.get(id) else panic("a freed object has no pending changes")
+    if change != 0 or object.is_quiet { @shared_writes += 1 }
     object.total += change
     object.is_quiet = false
+    if object.total == 0 { object.is_candidate = true }
   }
 }

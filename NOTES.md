@@ -9,6 +9,9 @@
   and a flush of changes that cancel each other out.
 - **Are the cores threads?** The spec says "simulated", so a core is a number that the caller passes,
   and the caller says when each one flushes. The package starts no threads and has no timer.
+- **Is a random number an acceptable way to tell counters apart?** Rules 1 and 3 have to hold in a
+  program with several counters, and Stet has no globals to number them with. So each draws one.
+  An importer has to grant that, and a mix-up has one chance in 2^61 of going unnoticed.
 
 ## Rules that must always hold
 1. My object is never freed while I hold a reference to it, whichever cores took and dropped it.

@@ -4,7 +4,8 @@ its changes in a small private table, and adds them to the shared totals when it
 zero may be misleading, so the object waits in a review queue, and is freed only once that zero has
 gone undisturbed for a full round. A weak lookup revives such an object, or says that it's gone.
 
-Add it to a program with `stet add PATH/TO/THIS/FOLDER campus/refcache`.
+Add it to a program with `stet add PATH/TO/THIS/FOLDER campus/refcache`, and write
+`may use Random.bytes` below its entry in package.stet. Each new counter draws one random number.
 
 ```stet
 import campus/refcache { Refcache }
@@ -58,10 +59,10 @@ and run it with `stet build demo/main.stet -o tmp/demo && tmp/demo`.
   loses it doesn't compile.
 - **Objects may hold `Ref`s.** Release those as `flush` hands the objects back, and end the counter
   with `close`. A cycle is never freed, so make one of its links a `Weak`.
-- **Use a `Ref` or a `Weak` only with the counter that made it.** Nothing ties it to one counter. In
-  another of the same type, it may name an unrelated object and spoil its count. If it names none, a
-  `Ref` panics and a `Weak` is gone. Naming a core that isn't there panics too.
-- **The cores are simulated.** A counter is one plain value, and starts no threads. Real threads can
+- **A `Ref` or a `Weak` belongs to the counter that made it.** In any other, a `Ref` panics and a
+  `Weak` is gone. Counters are told apart by their random numbers, so such a call has one chance in
+  2^61 of slipping through. A counter can't be copied. Naming a core that isn't there panics too.
+- **The cores are simulated.** A counter is one value, and starts no threads. Real threads can
   share one behind a lock, as in tests/threads.tests, but then they take turns.
 
 ## Speed

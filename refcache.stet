@@ -7,16 +7,17 @@
 
 pub module
 
+import clock { random_id }
 import ./pending { Pending }
 import ./rounds { Rounds }
 import ./total { Total }
 
 // A counted reference, which keeps its object alive. It can't be copied or dropped, so it's
-// released exactly once, on any core. Use it only with the Refcache that it came from.
-pub unique type Ref<T: Any> { index: Size, generation: Size } must finish
+// released exactly once, on any core. It's a panic to use it with another Refcache.
+pub unique type Ref<T: Any> { index: Size, generation: Int } must finish
 
-// Names an object without keeping it alive. Use it only with the Refcache that it came from.
-pub type Weak<T: Any> { index: Size, generation: Size }
+// Names an object without keeping it alive. In any other Refcache, that object is gone.
+pub type Weak<T: Any> { index: Size, generation: Int }
 
 pub Weak is Equal
 
@@ -24,15 +25,20 @@ pub type Lookup<T: Any> = found(Ref<T>) | gone
 
 // The generation goes up at each insert and each free. So it's odd in every Ref and Weak, and even
 // in a vacant slot, which none of them can match.
-type Slot<T: Owned + Any> { generation: Size, total: Total, value: T? }
+type Slot<T: Owned + Any> { generation: Int, total: Total, value: T? }
 
 // Cores are numbered from 0. It's a caller's mistake, and a panic, to name one that isn't there.
-pub type Refcache<T: Owned + Any> {
+// It can't be copied, since the copy would accept this one's Refs without having counted them.
+pub unique type Refcache<T: Owned + Any> {
   tables: List<Pending>,  // One for each core.
   rounds: Rounds,
   slots: List<Slot<T>>,
   vacant: List<Size>,
   review_queue: List<Size>,
+
+  // A new slot's generation. It's random, so that another Refcache's Refs and Weaks match nothing
+  // here. An id in each of them would do that too, but makes them larger and calls slower.
+  first_generation: Int,
 
   // How many times a core has written to an object's shared total, to change or to disturb it.
   pub readonly shared_writes: Size,
@@ -46,7 +52,7 @@ pub fn Ref.forget(take self) { Ref { .. } = take self }
 
 // `table_size` is how many different objects a core can touch between flushes without changing
 // a shared total. One more makes it add its changes to the totals early.
-pub fn Refcache.new(cores: Size, table_size: Size = 64) -> Refcache<T> {
+pub fn Refcache.new(cores: Size, table_size: Size = 64) -> Refcache<T> uses Random.bytes {
   require cores >= 1, table_size >= 1
 
   Refcache {
@@ -55,6 +61,7 @@ pub fn Refcache.new(cores: Size, table_size: Size = 64) -> Refcache<T> {
     slots: [],
     vacant: [],
     review_queue: [],
+    first_generation: 2 * random_id(1 << 61),  // The upper half of an Int is left to count in.
     shared_writes: 0,
   }
 }
@@ -73,7 +80,7 @@ pub fn Refcache.candidates(self) -> Size { @review_queue.size }
 // Stores an object, and returns the first reference to it.
 pub fn Refcache.insert(edit self, take value: T) -> Ref<T> {
   index = @vacant.pop() else {
-    @slots.push(Slot { generation: 0, total: Total.new(), value: none })
+    @slots.push(Slot { generation: @first_generation, total: Total.new(), value: none })
     @slots.size - 1
   }
 

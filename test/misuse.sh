@@ -57,3 +57,7 @@ refused "pointing a Ref at another object" private-field \
   'var other = ref' \
   'other.index += 1' \
   'cache.release(0, other)'
+refused "copying a counter" use-after-move \
+  'var twin = cache' \
+  'twin.release(0, cache.acquire(0, ref))' \
+  'cache.release(0, ref)'

@@ -97,6 +97,27 @@ test "a reference that matches no object here is a panic" {
   }) fails tasks.StopReport { reason: :panic, .. }
 }
 
+test "so is another counter's reference that has the same place as an object here" {
+  call = each(CallWithRef.all)
+  sim.allow_panics(1)
+  expect tasks.isolated(() => {
+    var ours = Refcache<Text>.new(1), theirs = Refcache<Text>.new(1)
+    ours.insert("Botany").forget()
+    make_call(edit ours, call, theirs.insert("Algebra"))
+  }) fails tasks.StopReport { reason: :panic, .. }
+}
+
+test "another counter's weak reference doesn't find the object that has its place here" {
+  var ours = Refcache<Text>.new(1), theirs = Refcache<Text>.new(1)
+  botany = ours.insert("Botany")
+  algebra = theirs.insert("Algebra")
+  :gone = ours.lookup(0, algebra.weak()) else panic("Algebra was never here")
+  expect not ours.has(algebra.weak()) and ours.shared_total(algebra.weak()) is none
+  expect algebra.weak() != botany.weak()
+  ours.release(0, botany)
+  theirs.release(0, algebra)
+}
+
 test "another counter's weak reference doesn't find a vacant slot" {
   var ours = Refcache<Text>.new(1), theirs = Refcache<Text>.new(1)
   ours.release(0, ours.insert("Algebra"))

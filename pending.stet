@@ -15,23 +15,66 @@ pub type Pending {
   buckets: List<Entry>,  // The size is a power of two.
   hash_shift: u8,
   used_buckets: List<Size>,  // With these, a flush costs nothing for the empty buckets.
-  capacity: Size,
+  pub readonly capacity: Size,
+  ages: ProofOnly<List<Int>>,  // For each bucket that's in use, where it is in `used_buckets`.
 }
+  claim @used_buckets.size <= @capacity and 1 <= @capacity < @buckets.size
+  claim @ages.size == @buckets.size
+  claim 1 <= @hash_shift < 64 and @buckets.size == 1 << (64 - @hash_shift)
+
+  // `used_buckets` lists each bucket that's in use, once.
+  claim @used_buckets.size == @buckets.count(bucket => bucket.object >= 0)
+  claim every age, at in @used_buckets {
+    at < @buckets.size and @buckets[at].object >= 0 and @ages[at] == age
+  }
+  claim every at, bucket in @buckets { bucket == empty or @used_buckets.get(@ages[at]) == at }
+
+  // A search for an entry passes only older entries, for other objects.
+  claim every at, bucket in @buckets {
+    every passed, other in @buckets {
+      if bucket.object >= 0 and is_passed(home(bucket.object, @hash_shift), passed, at) {
+        other.object >= 0 and other.object != bucket.object and @ages[passed] < @ages[at]
+      }
+    }
+  }
 
 // Returns a table with room for changes to `capacity` different objects.
 pub fn Pending.new(capacity: Size) -> Pending {
   require capacity >= 1
+  claim result.capacity == capacity and result.size() == 0
+  claim every object: Size { not result.has(object) and result.change_to(object) == 0 }
 
   bits = u64(capacity * buckets_per_entry - 1).bit_width()
   buckets = List.filled(1 << bits, empty)
-  Pending { buckets, hash_shift: u8(64 - bits), used_buckets: [], capacity }
+  spec ages = buckets.map(_ => 0)
+  Pending { buckets, hash_shift: u8(64 - bits), used_buckets: [], capacity, ages: proof_only(ages) }
 }
 
 // Adds to an object's pending change. If that needs a new entry and the table is full, it changes
 // nothing and returns false. An entry stays even if its change comes to zero (see `Total.add`).
 pub inline fn Pending.add(edit self, object: Size, change: Int) -> Bool {
+  claim result == ((old self).has(object) or (old self).size() < @capacity)
+  claim if result {
+    @has(object) and @change_to(object) == (old self).change_to(object) + change
+  } else {
+    identical(self, old self)
+  }
+
+  claim @size() == (old self).size() + Int(result and not (old self).has(object))
+  claim @is_same_apart_from(object, old self)
+  claim terminates
+
   var at = Int((u64(object) *% fibonacci_multiplier) >> @hash_shift)
+  spec start = at
+  spec gap = @buckets.find_where(bucket => bucket.object < 0) else 0
+  prove 0 <= gap < @buckets.size and @buckets[gap] == empty
   loop {
+    decreases if at <= gap { gap - at } else { gap + @buckets.size - at }
+    invariant identical(self, old self) and 0 <= at < @buckets.size
+    invariant every passed, other in @buckets {
+      if is_passed(start, passed, at) { other.object >= 0 and other.object != object }
+    }
+
     edit bucket = @buckets[at]
     if bucket.object == object {
       bucket.change += change
@@ -39,17 +82,71 @@ pub inline fn Pending.add(edit self, object: Size, change: Int) -> Bool {
     }
 
     if bucket.object == no_object { break }
+    prove at != gap
+    proof wraps_around(at, 64 - @hash_shift)
     at = (at + 1) & (@buckets.size - 1)
   }
 
   if @used_buckets.size == @capacity { return false }
   @buckets[at] = Entry { object, change }
+  @ages = proof_only(@ages.with_item_at(at, @used_buckets.size))
   @used_buckets.push(at)
   true
 }
 
 // Removes and returns the newest entry. No older entry probed past it, so those can still be found.
 pub fn Pending.pop(edit self) -> Entry? {
+  claim (result is none) == ((old self).size() == 0)
+  claim if result is some(entry) {
+    entry.object >= 0
+      and (old self).has(entry.object)
+      and (old self).change_to(entry.object) == entry.change
+      and not @has(entry.object)
+      and @change_to(entry.object) == 0
+      and @size() == (old self).size() - 1
+      and @is_same_apart_from(entry.object, old self)
+  } else {
+    identical(self, old self) and every object: Size { not @has(object) }
+  }
+
   at = try @used_buckets.pop()
   replace(edit @buckets[at], empty)
+}
+
+// The bucket where the search for an object starts.
+spec fn home(object: Int, hash_shift: u8) -> Int {
+  opaque
+
+  require hash_shift < 64
+
+  Int((u64.wrap(object) *% fibonacci_multiplier) >> hash_shift)
+}
+
+// Whether a search that goes from one bucket to another, wrapping around, passes `bucket` first.
+spec fn is_passed(from: Int, bucket: Int, to: Int) -> Bool {
+  if from <= to { from <= bucket < to } else { from <= bucket or bucket < to }
+}
+
+proof fn wraps_around(at: Int, bits: Int) {
+  require 0 <= bits < 64, 0 <= at < 1 << bits
+  claim ((at + 1) & ((1 << bits) - 1)) == if at + 1 == 1 << bits { 0 } else { at + 1 }
+}
+
+// How many objects have an entry.
+pub spec fn Pending.size(self) -> Int { @used_buckets.size }
+
+pub spec fn Pending.has(self, object: Int) -> Bool {
+  any bucket in @buckets { bucket.object == object }
+}
+
+pub spec fn Pending.change_to(self, object: Int) -> Int {
+  @buckets.sum(bucket => if bucket.object == object { bucket.change } else { 0 })
+}
+
+pub spec fn Pending.is_same_apart_from(self, object: Int, before: Pending) -> Bool {
+  @capacity == before.capacity and every other: Size {
+    if other != object {
+      @has(other) == before.has(other) and @change_to(other) == before.change_to(other)
+    }
+  }
 }

@@ -7,6 +7,8 @@
 
 pub module
 
+part state
+
 import clock { random_id }
 import ./pending { Pending }
 import ./rounds { Rounds }
@@ -15,9 +17,11 @@ import ./total { Total }
 // A counted reference, which keeps its object alive. It can't be copied or dropped, so it's
 // released exactly once, on any core. It's a panic to use it with another Refcache.
 pub unique type Ref<T: Any> { index: Size, generation: Int } must finish
+  claim @generation % 2 == 1
 
 // Names an object without keeping it alive. In any other Refcache, that object is gone.
 pub type Weak<T: Any> { index: Size, generation: Int }
+  claim @generation % 2 == 1
 
 pub Weak is Equal
 
@@ -26,6 +30,7 @@ pub type Lookup<T: Any> = found(Ref<T>) | gone
 // The generation goes up at each insert and each free. So it's odd in every Ref and Weak, and even
 // in a vacant slot, which none of them can match.
 type Slot<T: Owned + Any> { generation: Int, total: Total, value: T? }
+  claim @generation >= 0 and (@generation % 2 == 1) == (@value is not none)
 
 // Cores are numbered from 0. It's a caller's mistake, and a panic, to name one that isn't there.
 // It can't be copied, since the copy would accept this one's Refs without having counted them.
@@ -43,6 +48,8 @@ pub unique type Refcache<T: Owned + Any> {
   // How many times a core has written to an object's shared total, to change or to disturb it.
   pub readonly shared_writes: Size,
 }
+  claim @tables.size == @rounds.last_flushed_in.size
+  claim @first_generation >= 0 and @first_generation % 2 == 0
 
 pub fn Ref.weak(self) -> Weak<T> { Weak { index: @index, generation: @generation } }
 
@@ -54,6 +61,8 @@ pub fn Ref.forget(take self) { Ref { .. } = take self }
 // a shared total. One more makes it add its changes to the totals early.
 pub fn Refcache.new(cores: Size, table_size: Size = 64) -> Refcache<T> uses Random.bytes {
   require cores >= 1, table_size >= 1
+  claim result.is_valid() and result.cores() == cores
+  claim every weak: Weak<T> { not result.has(weak) }
 
   Refcache {
     tables: List.filled(cores, Pending.new(table_size)),
@@ -79,6 +88,12 @@ pub fn Refcache.candidates(self) -> Size { @review_queue.size }
 
 // Stores an object, and returns the first reference to it.
 pub fn Refcache.insert(edit self, take value: T) -> Ref<T> {
+  claim if (old self).is_valid() {
+    @is_valid() and not (old self).has(result.weak()) and every weak: Weak<T> {
+      @references(weak) == (old self).references(weak) + Int(weak == result.weak())
+    }
+  }
+
   index = @vacant.pop() else {
     @slots.push(Slot { generation: @first_generation, total: Total.new(), value: none })
     @slots.size - 1
@@ -100,6 +115,12 @@ pub fn Refcache.get(self, ref: Ref<T>) -> edit T {
 // Takes another reference to an object, on this core.
 pub inline fn Refcache.acquire(edit self, core: Int, ref: Ref<T>) -> Ref<T> {
   require 0 <= core < @cores()
+  claim result.weak() == ref.weak()
+  claim if (old self).is_valid() and (old self).references(ref.weak()) >= 1 {
+    @is_valid() and every weak: Weak<T> {
+      @references(weak) == (old self).references(weak) + Int(weak == ref.weak())
+    }
+  }
 
   @check_owner(ref)
   @record(core, ref.index, 1)
@@ -109,6 +130,11 @@ pub inline fn Refcache.acquire(edit self, core: Int, ref: Ref<T>) -> Ref<T> {
 // Drops a reference, on this core. It needn't be the core that took it.
 pub inline fn Refcache.release(edit self, core: Int, take ref: Ref<T>) {
   require 0 <= core < @cores()
+  claim if (old self).is_valid() and (old self).references(ref.weak()) >= 1 {
+    @is_valid() and every weak: Weak<T> {
+      @references(weak) == (old self).references(weak) - Int(weak == ref.weak())
+    }
+  }
 
   @check_owner(ref)
   Ref { index, .. } = take ref
@@ -119,6 +145,13 @@ pub inline fn Refcache.release(edit self, core: Int, take ref: Ref<T>) {
 // under review, at the cost of at most one shared write in a round.
 pub inline fn Refcache.lookup(edit self, core: Int, weak: Weak<T>) -> Lookup<T> {
   require 0 <= core < @cores()
+  claim if result is :found(ref) { ref.weak() == weak and @has(weak) } else { not @has(weak) }
+  claim if (old self).is_valid() {
+    @is_valid() and every other: Weak<T> {
+      @references(other)
+        == (old self).references(other) + Int(other == weak and result is :found(_))
+    }
+  }
 
   if not @has(weak) { return :gone }
 
@@ -144,6 +177,9 @@ pub fn Refcache.shared_total(self, weak: Weak<T>) -> Int? {
 // the objects that it freed, in no particular order.
 pub fn Refcache.flush(edit self, core: Int) -> List<T> {
   require 0 <= core < @cores()
+  claim if (old self).is_valid() {
+    @is_valid() and every weak: Weak<T> { @references(weak) == (old self).references(weak) }
+  }
 
   @empty_table(core)
   round = @rounds.current
@@ -152,8 +188,19 @@ pub fn Refcache.flush(edit self, core: Int) -> List<T> {
 
 // Flushes each core once, which ends one round, and returns the objects that were freed.
 pub fn Refcache.flush_all(edit self) -> List<T> {
+  claim if (old self).is_valid() {
+    @is_valid() and every weak: Weak<T> { @references(weak) == (old self).references(weak) }
+  }
+
   var freed = List<T>()
-  for core in 0..@cores() { freed.append(@flush(core)) }
+  for core in 0..@cores() {
+    invariant if (old self).is_valid() {
+      @is_valid() and every weak: Weak<T> { @references(weak) == (old self).references(weak) }
+    }
+
+    freed.append(@flush(core))
+  }
+
   freed
 }
 
@@ -175,6 +222,13 @@ fn Refcache.check_owner(self, ref: Ref<T>) {
 }
 
 inline fn Refcache.record(edit self, core: Int, index: Size, change: Int) {
+  claim @has_same_objects(old self)
+  claim every other in 0..@slots.size {
+    @true_count(other) == (old self).true_count(other) + if other == index { change } else { 0 }
+  }
+
+  claim if (old self).is_valid() and (old self).may_record(index, change) { @is_valid() }
+
   if not @tables[core].add(index, change) { @spill_and_record(core, index, change) }
 }
 
@@ -185,7 +239,13 @@ fn Refcache.spill_and_record(edit self, core: Int, index: Size, change: Int) {
 }
 
 fn Refcache.empty_table(edit self, core: Int) {
+  require 0 <= core < @cores()
+  claim @has_published(core, old self) and every index: Size { not @tables[core].has(index) }
+  claim @tables[core].size() == 0
+
   while @tables[core].pop() is some(entry) {
+    invariant @has_published(core, old self)
+
     match @slots[entry.object].total.add(entry.change, @rounds.current) {
       :only_read => {}
       :written => @shared_writes += 1
@@ -198,8 +258,33 @@ fn Refcache.empty_table(edit self, core: Int) {
 }
 
 fn Refcache.review(edit self, ended_round: Int) -> List<T> {
+  claim if lists_candidates(old @review_queue, old @slots) {
+    lists_candidates(@review_queue, @slots)
+      and @slots.size == old @slots.size
+      and every index, slot in @slots { slot.is_reviewed((old @slots)[index], ended_round) }
+  }
+
+  claim if lists_vacant_slots(old @vacant, old @slots) { lists_vacant_slots(@vacant, @slots) }
+
+  spec queue = @review_queue
   var freed = List<T>(), waiting = 0
   for at in 0..@review_queue.size {
+    invariant 0 <= waiting <= at
+      and @review_queue.size == queue.size
+      and @slots.size == old @slots.size
+    invariant every later in at..queue.size { @review_queue[later] == queue[later] }
+    invariant if lists_vacant_slots(old @vacant, old @slots) { lists_vacant_slots(@vacant, @slots) }
+    invariant if lists_candidates(queue, old @slots) {
+      lists_candidates(@review_queue[..waiting] + queue[at..], @slots)
+        and every index, slot in @slots {
+          if queue[at..].count_of(index) > 0 {
+            identical(slot, (old @slots)[index])
+          } else {
+            slot.is_reviewed((old @slots)[index], ended_round)
+          }
+        }
+    }
+
     index = @review_queue[at]
     match @slots[index].total.review(ended_round) {
       :in_use => {}

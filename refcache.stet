@@ -51,6 +51,11 @@ pub unique type Refcache<T: Owned + Any> {
   claim @tables.size == @rounds.last_flushed_in.size
   claim @first_generation >= 0 and @first_generation % 2 == 0
 
+  // Only a flush frees an object or moves the round on, and any other call can only disturb a zero.
+  claim every pub method except [get, flush, flush_all] {
+    if (old self).is_valid() { @is_between_flushes(old self) }
+  }
+
 pub fn Ref.weak(self) -> Weak<T> { Weak { index: @index, generation: @generation } }
 
 // Gives a reference up without releasing it, so that its object is never freed. It's for an object
@@ -145,6 +150,7 @@ pub inline fn Refcache.release(edit self, core: Int, take ref: Ref<T>) {
 // under review, at the cost of at most one shared write in a round.
 pub inline fn Refcache.lookup(edit self, core: Int, weak: Weak<T>) -> Lookup<T> {
   require 0 <= core < @cores()
+  claim not @is_quiet(weak)
   claim if result is :found(ref) { ref.weak() == weak and @has(weak) } else { not @has(weak) }
   claim if (old self).is_valid() {
     @is_valid() and every other: Weak<T> {
@@ -179,6 +185,25 @@ pub fn Refcache.flush(edit self, core: Int) -> List<T> {
   require 0 <= core < @cores()
   claim if (old self).is_valid() {
     @is_valid() and every weak: Weak<T> { @references(weak) == (old self).references(weak) }
+  }
+
+  // The round ends with the last core to flush in it.
+  spec ends_round = every other in 0..old @cores() {
+    other == core or (old self).has_flushed(other)
+  }
+
+  claim @round() == old @round() + Int(ends_round) and @cores() == old @cores()
+  claim every other in 0..@cores() {
+    @has_flushed(other) == (not ends_round and (other == core or (old self).has_flushed(other)))
+  }
+
+  // That frees just the objects that were quiet all through it, and starts the wait of other zeros.
+  claim if (old self).is_valid() {
+    every weak: Weak<T> {
+      is_still_quiet = (old self).is_quiet(weak) and not (old self).is_pending(core, weak)
+      @has(weak) == ((old self).has(weak) and not (ends_round and is_still_quiet))
+        and @is_quiet(weak) == if ends_round { @shared_total(weak) == 0 } else { is_still_quiet }
+    }
   }
 
   @empty_table(core)

@@ -8,7 +8,7 @@ pub type Rounds {
   // No core is ever left more than a round behind.
   claim every round in @last_flushed_in { @current - 1 <= round <= @current }
   claim @cores_to_flush == @last_flushed_in.count(round => round < @current)
-  claim @cores_to_flush >= 1
+  claim @cores_to_flush >= 1 and @current >= 1
 
 // Starts in round 1. Nothing is pending yet, so it's as if every core had flushed in round 0.
 pub fn Rounds.new(cores: Size) -> Rounds {

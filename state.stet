@@ -12,6 +12,36 @@ pub spec fn Refcache.references(self, weak: Weak<T>) -> Int {
   if @has(weak) { @true_count(weak.index) } else { 0 }
 }
 
+// Whether a core's table has an entry for an object, even one whose changes cancel out.
+pub spec fn Refcache.is_pending(self, core: Int, weak: Weak<T>) -> Bool {
+  0 <= core < @tables.size and @has(weak) and @tables[core].has(weak.index)
+}
+
+// Whether a core has flushed in this round.
+pub spec fn Refcache.has_flushed(self, core: Int) -> Bool {
+  @rounds.last_flushed_in.get(core) == @rounds.current
+}
+
+// Whether an object's shared total has been zero, undisturbed, since this round began.
+pub spec fn Refcache.is_quiet(self, weak: Weak<T>) -> Bool {
+  @has(weak)
+    and @slots[weak.index].total.count == 0
+    and @slots[weak.index].total.disturbed_in < @rounds.current
+}
+
+// Whether, since `before`, no core has flushed and no object has been freed or become quiet. One
+// that's still quiet has had none of its entries moved out of a table.
+pub spec fn Refcache.is_between_flushes(self, before: Refcache<T>) -> Bool {
+  identical(@rounds, before.rounds) and every weak: Weak<T> {
+    (@has(weak) or not before.has(weak))
+      and if @is_quiet(weak) {
+        before.is_quiet(weak) and every core in 0..@cores() {
+          @is_pending(core, weak) or not before.is_pending(core, weak)
+        }
+      }
+  }
+}
+
 spec fn Refcache.true_count(self, index: Int) -> Int {
   require 0 <= index < @slots.size
 
@@ -51,7 +81,9 @@ spec fn is_occupied<T: Owned + Any>(slots: [Slot<T>], index: Size) -> Bool {
 spec fn Refcache.counts_are_sound(self) -> Bool {
   every index: Size {
     if is_occupied(@slots, index) {
-      @true_count(index) >= 0 and zero_is_watched(@slots[index].total, index, @tables, @rounds)
+      @true_count(index) >= 0
+        and @slots[index].total.disturbed_in <= @rounds.current
+        and zero_is_watched(@slots[index].total, index, @tables, @rounds)
     } else {
       is_untouched(@tables, index)
     }
@@ -110,7 +142,9 @@ spec fn Refcache.has_published(self, core: Int, before: Refcache<T>) -> Bool {
         and identical(slot.value, before.slots[index].value)
         and @true_count(index) == before.true_count(index)
         and if before.tables[core].has(index) and not @tables[core].has(index) {
-          slot.total.count != 0 or slot.total.disturbed_in == @rounds.current
+          slot.total.disturbed_in == @rounds.current
+            or (slot.total.count != 0
+              and slot.total.disturbed_in == before.slots[index].total.disturbed_in)
         } else {
           identical(slot.total, before.slots[index].total)
         }

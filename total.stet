@@ -28,7 +28,7 @@ pub fn Total.new() -> Total {
 // that it dropped for another core cancel out here, while the other core may still hold a third.
 pub fn Total.add(edit self, change: Int, round: Int) -> Effect {
   claim @count == old @count + change
-  claim if @count == 0 { @disturbed_in == round }
+  claim @disturbed_in == if @count == 0 { round } else { old @disturbed_in }
   claim @is_queued == (old @is_queued or @count == 0)
   claim (result is :written_and_queued) == (@is_queued and not old @is_queued)
   claim (result is :only_read) == identical(self, old self)

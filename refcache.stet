@@ -51,6 +51,14 @@ pub unique type Refcache<T: Owned + Any> {
   claim @tables.size == @rounds.last_flushed_in.size
   claim @first_generation >= 0 and @first_generation % 2 == 0
 
+  // A Weak never comes to name another object, and what's gone stays gone.
+  claim every pub method except [get] {
+    if (old self).is_valid() { @keeps_objects(old self) }
+  }
+
+  // No object is lost, or handed back twice.
+  claim every pub method except [get, insert, flush, flush_all] { @has_handed_back([], old self) }
+
   // Only a flush frees an object or moves the round on, and any other call can only disturb a zero.
   claim every pub method except [get, flush, flush_all] {
     if (old self).is_valid() { @is_between_flushes(old self) }
@@ -68,6 +76,7 @@ pub fn Refcache.new(cores: Size, table_size: Size = 64) -> Refcache<T> uses Rand
   require cores >= 1, table_size >= 1
   claim result.is_valid() and result.cores() == cores
   claim every weak: Weak<T> { not result.has(weak) }
+  claim every value: T { result.count_of(value) == 0 }
 
   Refcache {
     tables: List.filled(cores, Pending.new(table_size)),
@@ -86,13 +95,22 @@ pub fn Refcache.cores(self) -> Size { @tables.size }
 pub fn Refcache.round(self) -> Int { @rounds.current }
 
 // How many objects haven't been freed, including those under review.
-pub fn Refcache.size(self) -> Size { @slots.size - @vacant.size }
+pub fn Refcache.size(self) -> Size {
+  claim if @is_valid() { result == @slots.count(slot => slot.value is not none) }
+
+  @slots.size - @vacant.size
+}
 
 // How many objects are in the review queue.
 pub fn Refcache.candidates(self) -> Size { @review_queue.size }
 
 // Stores an object, and returns the first reference to it.
 pub fn Refcache.insert(edit self, take value: T) -> Ref<T> {
+  claim identical(@object(result.weak()), some(value)) and not (old self).has_expired(result.weak())
+  claim every other: T {
+    @count_of(other) == (old self).count_of(other) + Int(identical(other, value))
+  }
+
   claim if (old self).is_valid() {
     @is_valid() and not (old self).has(result.weak()) and every weak: Weak<T> {
       @references(weak) == (old self).references(weak) + Int(weak == result.weak())
@@ -187,6 +205,8 @@ pub fn Refcache.flush(edit self, core: Int) -> List<T> {
     @is_valid() and every weak: Weak<T> { @references(weak) == (old self).references(weak) }
   }
 
+  claim @has_handed_back(result, old self)
+
   // The round ends with the last core to flush in it.
   spec ends_round = every other in 0..old @cores() {
     other == core or (old self).has_flushed(other)
@@ -213,12 +233,15 @@ pub fn Refcache.flush(edit self, core: Int) -> List<T> {
 
 // Flushes each core once, which ends one round, and returns the objects that were freed.
 pub fn Refcache.flush_all(edit self) -> List<T> {
+  claim @has_handed_back(result, old self)
   claim if (old self).is_valid() {
     @is_valid() and every weak: Weak<T> { @references(weak) == (old self).references(weak) }
   }
 
   var freed = List<T>()
   for core in 0..@cores() {
+    invariant @has_handed_back(freed, old self)
+    invariant if (old self).is_valid() { @keeps_objects(old self) }
     invariant if (old self).is_valid() {
       @is_valid() and every weak: Weak<T> { @references(weak) == (old self).references(weak) }
     }
@@ -232,6 +255,8 @@ pub fn Refcache.flush_all(edit self) -> List<T> {
 // Ends the Refcache, and returns every object that hasn't been freed, held or not. One whose
 // objects contain Refs has to end this way. Any other can just be dropped.
 pub fn Refcache.close(take self) -> List<T> {
+  claim every value: T { result.count_of(value) == @count_of(value) }
+
   Refcache { slots, .. } = take self
   var objects = List<T>()
   for slot in take slots {
@@ -247,7 +272,7 @@ fn Refcache.check_owner(self, ref: Ref<T>) {
 }
 
 inline fn Refcache.record(edit self, core: Int, index: Size, change: Int) {
-  claim @has_same_objects(old self)
+  claim @has_same_objects(old self) and @has_handed_back([], old self)
   claim every other in 0..@slots.size {
     @true_count(other) == (old self).true_count(other) + if other == index { change } else { 0 }
   }
@@ -266,10 +291,10 @@ fn Refcache.spill_and_record(edit self, core: Int, index: Size, change: Int) {
 fn Refcache.empty_table(edit self, core: Int) {
   require 0 <= core < @cores()
   claim @has_published(core, old self) and every index: Size { not @tables[core].has(index) }
-  claim @tables[core].size() == 0
+  claim @tables[core].size() == 0 and @has_handed_back([], old self)
 
   while @tables[core].pop() is some(entry) {
-    invariant @has_published(core, old self)
+    invariant @has_published(core, old self) and @has_handed_back([], old self)
 
     match @slots[entry.object].total.add(entry.change, @rounds.current) {
       :only_read => {}
@@ -283,6 +308,7 @@ fn Refcache.empty_table(edit self, core: Int) {
 }
 
 fn Refcache.review(edit self, ended_round: Int) -> List<T> {
+  claim @has_handed_back(result, old self)
   claim if lists_candidates(old @review_queue, old @slots) {
     lists_candidates(@review_queue, @slots)
       and @slots.size == old @slots.size
@@ -297,6 +323,7 @@ fn Refcache.review(edit self, ended_round: Int) -> List<T> {
     invariant 0 <= waiting <= at
       and @review_queue.size == queue.size
       and @slots.size == old @slots.size
+    invariant @has_handed_back(freed, old self)
     invariant every later in at..queue.size { @review_queue[later] == queue[later] }
     invariant if lists_vacant_slots(old @vacant, old @slots) { lists_vacant_slots(@vacant, @slots) }
     invariant if lists_candidates(queue, old @slots) {

@@ -7,6 +7,33 @@ pub spec fn Refcache.object(self, weak: Weak<T>) -> T? {
   if @has(weak) { @slots[weak.index].value } else { none }
 }
 
+// Whether an object has been freed, so that no later one can have its Weak.
+pub spec fn Refcache.has_expired(self, weak: Weak<T>) -> Bool {
+  weak.index < @slots.size and weak.generation < @slots[weak.index].generation
+}
+
+// How many of the objects that haven't been freed have this value.
+pub spec fn Refcache.count_of(self, value: T) -> Int {
+  @slots.count(slot => identical(slot.value, some(value)))
+}
+
+// Whether each object of `before` is either unchanged or freed, and those that were freed still
+// are.
+pub spec fn Refcache.keeps_objects(self, before: Refcache<T>) -> Bool {
+  every weak: Weak<T> {
+    if before.has(weak) or before.has_expired(weak) {
+      @has_expired(weak) or (before.has(weak) and identical(@object(weak), before.object(weak)))
+    }
+  }
+}
+
+// Whether the objects that have left since `before` are just those in `freed`, once each.
+pub spec fn Refcache.has_handed_back(self, freed: [T], before: Refcache<T>) -> Bool {
+  every value: T {
+    freed.count_of(value) + @count_of(value) == before.count_of(value)
+  }
+}
+
 // An object's true count: its shared total, and all that's pending on the cores.
 pub spec fn Refcache.references(self, weak: Weak<T>) -> Int {
   if @has(weak) { @true_count(weak.index) } else { 0 }

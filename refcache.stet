@@ -56,6 +56,11 @@ pub unique type Refcache<T: Owned + Any> {
     if (old self).is_valid() { @keeps_objects(old self) }
   }
 
+  // Nothing but a lookup keeps an object that nobody holds from being freed.
+  claim every pub method except [get] {
+    if (old self).is_valid() { @keeps_deadlines(old self) }
+  }
+
   // No object is lost, or handed back twice.
   claim every pub method except [get, insert, flush, flush_all] { @has_handed_back([], old self) }
 
@@ -233,6 +238,7 @@ pub fn Refcache.flush(edit self, core: Int) -> List<T> {
 
 // Flushes each core once, which ends one round, and returns the objects that were freed.
 pub fn Refcache.flush_all(edit self) -> List<T> {
+  claim @round() == old @round() + 1
   claim @has_handed_back(result, old self)
   claim if (old self).is_valid() {
     @is_valid() and every weak: Weak<T> { @references(weak) == (old self).references(weak) }
@@ -241,7 +247,15 @@ pub fn Refcache.flush_all(edit self) -> List<T> {
   var freed = List<T>()
   for core in 0..@cores() {
     invariant @has_handed_back(freed, old self)
-    invariant if (old self).is_valid() { @keeps_objects(old self) }
+    invariant @cores() == old @cores()
+    invariant if @round() == old @round() {
+      every other in 0..core { @has_flushed(other) }
+    } else {
+      @round() == old @round() + 1 and not @has_flushed(0)
+    }
+
+    invariant if core == 0 { @round() == old @round() }
+    invariant if (old self).is_valid() { @keeps_objects(old self) and @keeps_deadlines(old self) }
     invariant if (old self).is_valid() {
       @is_valid() and every weak: Weak<T> { @references(weak) == (old self).references(weak) }
     }
@@ -275,6 +289,12 @@ inline fn Refcache.record(edit self, core: Int, index: Size, change: Int) {
   claim @has_same_objects(old self) and @has_handed_back([], old self)
   claim every other in 0..@slots.size {
     @true_count(other) == (old self).true_count(other) + if other == index { change } else { 0 }
+  }
+
+  claim @tables.size == old @tables.size and every at, table in @tables {
+    every other: Size {
+      if table.has(other) and other != index { (old @tables)[at].has(other) }
+    }
   }
 
   claim if (old self).is_valid() and (old self).may_record(index, change) { @is_valid() }

@@ -69,6 +69,26 @@ pub spec fn Refcache.is_between_flushes(self, before: Refcache<T>) -> Bool {
   }
 }
 
+// The round by whose end an object that nobody holds will have been freed, unless it's looked up.
+pub spec fn Refcache.deadline(self, weak: Weak<T>) -> Int {
+  if any core in 0..@cores() { @is_pending(core, weak) and @has_flushed(core) } {
+    @round() + 2
+  } else if not @is_quiet(weak) or any core in 0..@cores() { @is_pending(core, weak) } {
+    @round() + 1
+  } else {
+    @round()
+  }
+}
+
+// Whether no object that nobody holds has had its deadline put off since `before`.
+pub spec fn Refcache.keeps_deadlines(self, before: Refcache<T>) -> Bool {
+  every weak: Weak<T> {
+    if @has(weak) and @references(weak) == 0 and before.has(weak) and before.references(weak) == 0 {
+      @deadline(weak) <= before.deadline(weak)
+    }
+  }
+}
+
 spec fn Refcache.true_count(self, index: Int) -> Int {
   require 0 <= index < @slots.size
 

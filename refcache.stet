@@ -49,7 +49,12 @@ pub unique type Refcache<T: Owned + Any> {
   pub readonly shared_writes: Size,
 }
   claim @tables.size == @rounds.last_flushed_in.size
+  claim every table in @tables { table.capacity == @tables[0].capacity }
   claim @first_generation >= 0 and @first_generation % 2 == 0
+
+  claim every pub method except [get] {
+    @cores() == old @cores() and @table_size() == (old self).table_size()
+  }
 
   // A Weak never comes to name another object, and what's gone stays gone.
   claim every pub method except [get] {
@@ -79,7 +84,8 @@ pub fn Ref.forget(take self) { Ref { .. } = take self }
 // a shared total. One more makes it add its changes to the totals early.
 pub fn Refcache.new(cores: Size, table_size: Size = 64) -> Refcache<T> uses Random.bytes {
   require cores >= 1, table_size >= 1
-  claim result.is_valid() and result.cores() == cores
+  claim result.is_valid() and result.cores() == cores and result.table_size() == table_size
+  claim every core in 0..cores { result.room(core) == table_size }
   claim every weak: Weak<T> { not result.has(weak) }
   claim every value: T { result.count_of(value) == 0 }
 
@@ -150,6 +156,10 @@ pub inline fn Refcache.acquire(edit self, core: Int, ref: Ref<T>) -> Ref<T> {
     }
   }
 
+  claim if (old self).has_room_for(core, ref.weak()) {
+    @has_same_shared_state(old self) and @has_only_noted(core, ref.index, old self)
+  }
+
   @check_owner(ref)
   @record(core, ref.index, 1)
   Ref { index: ref.index, generation: ref.generation }
@@ -162,6 +172,10 @@ pub inline fn Refcache.release(edit self, core: Int, take ref: Ref<T>) {
     @is_valid() and every weak: Weak<T> {
       @references(weak) == (old self).references(weak) - Int(weak == ref.weak())
     }
+  }
+
+  claim if (old self).has_room_for(core, ref.weak()) {
+    @has_same_shared_state(old self) and @has_only_noted(core, ref.index, old self)
   }
 
   @check_owner(ref)
@@ -180,6 +194,19 @@ pub inline fn Refcache.lookup(edit self, core: Int, weak: Weak<T>) -> Lookup<T> 
       @references(other)
         == (old self).references(other) + Int(other == weak and result is :found(_))
     }
+  }
+
+  // It writes to nothing that's shared unless the object is quiet, which it then isn't.
+  claim if (old self).is_valid() and (old self).has_room_for(core, weak) {
+    if (old self).is_quiet(weak) {
+      @shared_writes == old @shared_writes + 1
+    } else {
+      @has_same_shared_state(old self)
+    }
+  }
+
+  claim if @has(weak) and (old self).has_room_for(core, weak) {
+    @has_only_noted(core, weak.index, old self)
   }
 
   if not @has(weak) { return :gone }
@@ -211,13 +238,15 @@ pub fn Refcache.flush(edit self, core: Int) -> List<T> {
   }
 
   claim @has_handed_back(result, old self)
+  claim @room(core) == @table_size()
+  claim every weak: Weak<T> { not @is_pending(core, weak) }
 
   // The round ends with the last core to flush in it.
   spec ends_round = every other in 0..old @cores() {
     other == core or (old self).has_flushed(other)
   }
 
-  claim @round() == old @round() + Int(ends_round) and @cores() == old @cores()
+  claim @round() == old @round() + Int(ends_round)
   claim every other in 0..@cores() {
     @has_flushed(other) == (not ends_round and (other == core or (old self).has_flushed(other)))
   }
@@ -247,7 +276,7 @@ pub fn Refcache.flush_all(edit self) -> List<T> {
   var freed = List<T>()
   for core in 0..@cores() {
     invariant @has_handed_back(freed, old self)
-    invariant @cores() == old @cores()
+    invariant @cores() == old @cores() and @table_size() == (old self).table_size()
     invariant if @round() == old @round() {
       every other in 0..core { @has_flushed(other) }
     } else {
@@ -295,6 +324,10 @@ inline fn Refcache.record(edit self, core: Int, index: Size, change: Int) {
     every other: Size {
       if table.has(other) and other != index { (old @tables)[at].has(other) }
     }
+  }
+
+  claim if (old self).room(core) > 0 or (old @tables)[core].has(index) {
+    @has_same_shared_state(old self) and @has_only_noted(core, index, old self)
   }
 
   claim if (old self).is_valid() and (old self).may_record(index, change) { @is_valid() }

@@ -89,6 +89,36 @@ pub spec fn Refcache.keeps_deadlines(self, before: Refcache<T>) -> Bool {
   }
 }
 
+// How many objects each core's table has room for when it's empty.
+pub spec fn Refcache.table_size(self) -> Int { @tables.first()?.capacity else 0 }
+
+// How many more objects a core's table has room for.
+pub spec fn Refcache.room(self, core: Int) -> Int {
+  if @tables.get(core) is some(table) { table.capacity - table.size() } else { 0 }
+}
+
+pub spec fn Refcache.has_room_for(self, core: Int, weak: Weak<T>) -> Bool {
+  @is_pending(core, weak) or @room(core) > 0
+}
+
+// Whether everything but the cores' private tables is as it was.
+pub spec fn Refcache.has_same_shared_state(self, before: Refcache<T>) -> Bool {
+  identical(@slots, before.slots)
+    and identical(@rounds, before.rounds)
+    and @vacant == before.vacant
+    and @review_queue == before.review_queue
+    and @shared_writes == before.shared_writes
+}
+
+// Whether all that has changed in the tables since `before` is one core's entry for one slot.
+spec fn Refcache.has_only_noted(self, core: Int, index: Size, before: Refcache<T>) -> Bool {
+  0 <= core < @tables.size == before.tables.size
+    and (every other, table in @tables { other == core or identical(table, before.tables[other]) })
+    and @tables[core].is_same_apart_from(index, before.tables[core])
+    and @tables[core].has(index)
+    and @room(core) == before.room(core) - Int(not before.tables[core].has(index))
+}
+
 spec fn Refcache.true_count(self, index: Int) -> Int {
   require 0 <= index < @slots.size
 

@@ -1,95 +1,79 @@
-// Proves that the review rule never frees an object that's in use, for any number of cores and any
-// order of calls. Nothing runs this file, and the package's users can't import it.
-//
-// It follows one object through the real `Total` and `Rounds`. Two plain lists stand in for the
-// cores' hash tables, and these methods for Refcache's, so those two are tested and not proved.
+// Proves the rules in NOTES.md of the package's real calls, made in any order on any number of
+// cores. Nothing runs this file, and the package's users can't import it.
 
-import ./rounds { Rounds }
-import ./total { Total }
+import ./refcache { Ref, Refcache, Weak }
 
-pub type Object {
-  total: Total,
-  rounds: Rounds,
-  has_entry: List<Bool>,  // For each core, whether its table has an entry for the object.
-  pending: List<Int>,
-  held: Int,  // How many references really exist.
-  witness: Int,
+// Any program that uses a counter. Its objects are the numbers 0, 1, 2 and so on. Every Ref that it
+// has been given and hasn't released is in `held`, where one that's forgotten stays for good.
+pub type Program {
+  cache: Refcache<Int>,
+  held: List<Ref<Int>>,
+  weaks: List<Weak<Int>>,  // One for each object.
+  freed: List<Int>,        // All that the flushes have handed back.
 }
-  claim @has_entry.size == @rounds.last_flushed_in.size and @pending.size == @has_entry.size
-  claim every core, change in @pending { change == 0 or @has_entry[core] }
-  claim @held >= 0 and @held == @total.count + @pending.sum()
-
-  // While a zero may be misleading, some core that would disturb it hasn't flushed in any later
-  // round. So the next round can't end without exposing it.
-  claim 0 <= @witness < @has_entry.size
-  claim if @total.count == 0 and @has_entry.has(true) {
-    @has_entry[@witness] and @rounds.last_flushed_in[@witness] <= @total.disturbed_in
+  claim @cache.is_valid()
+  claim every weak: Weak<Int> {
+    @cache.references(weak) == @held.count(ref => ref.weak() == weak)
   }
 
-pub fn Object.new(cores: Size) -> Object {
-  require cores >= 1
-  claim result.held == 1
-
-  Object {
-    total: Total.new(),
-    rounds: Rounds.new(cores),
-    has_entry: List.filled(cores, false),
-    pending: List.filled(cores, 0),
-    held: 1,
-    witness: 0,
+  // Rule 1. An object that's held hasn't been freed.
+  claim every ref in @held {
+    @cache.object(ref.weak()) is some(number) and not @freed.has(number)
   }
+
+  // Rule 3. A Weak names its own object until that's freed, and nothing afterward.
+  claim every number, weak in @weaks {
+    if @freed.has(number) { @cache.has_expired(weak) } else { @cache.object(weak) == number }
+  }
+
+  // Half of rule 4. Each object is either in the counter, or has been handed back once.
+  claim every number: Int {
+    @freed.count_of(number) + @cache.count_of(number) == Int(0 <= number < @weaks.size)
+  }
+
+  claim every method {
+    @cache.keeps_objects(old @cache) and @cache.keeps_deadlines(old @cache)
+  }
+
+pub fn Program.new(cores: Size, table_size: Size) -> Program uses Random.bytes {
+  Program { cache: Refcache.new(cores, table_size), held: [], weaks: [], freed: [] }
 }
 
-// Stands for both `acquire` and `release`, each of which needs a reference.
-pub fn Object.change(edit self, core: Int, change: Int) {
-  require 0 <= core < @pending.size, @held >= 1, change == 1 or change == -1
-  claim @held == old @held + change
-
-  @has_entry[core] = true
-  @pending[core] += change
-  @held += change
+pub fn Program.insert(edit self) {
+  ref = @cache.insert(@weaks.size)
+  @weaks.push(ref.weak())
+  @held.push(ref)
 }
 
-pub fn Object.lookup(edit self, core: Int) {
-  require 0 <= core < @pending.size
-  claim @held == old @held + 1
-
-  _ = @total.disturb(@rounds.current)
-  @has_entry[core] = true
-  @pending[core] += 1
-  @held += 1
-  @witness = core
+pub fn Program.acquire(edit self, core: Int, at: Int) {
+  @held.push(@cache.acquire(core, @held[at]))
 }
 
-// This can happen at any time, since other objects may fill the core's table.
-pub fn Object.empty_table(edit self, core: Int) {
-  require 0 <= core < @pending.size
-  claim @held == old @held and not @has_entry[core]
-  claim identical(@rounds, old @rounds)
+pub fn Program.release(edit self, core: Int, at: Int) { @cache.release(core, @held.remove(at)) }
 
-  if not @has_entry[core] { return }
-  _ = @total.add(@pending[core], @rounds.current)
-  @has_entry[core] = false
-  @pending[core] = 0
-  if @has_entry.find(true) is some(other) { @witness = other }
+// Returns the object that the lookup gave, if any.
+pub fn Program.lookup(edit self, core: Int, number: Int) -> Int? {
+  // Rule 3. It's the very one that was asked for, and it's only gone if it was freed.
+  claim result == if @freed.has(number) { none } else { some(number) }
+
+  :found(ref) = @cache.lookup(core, @weaks[number]) else return none
+  found = @cache.get(ref)
+  @held.push(ref)
+  found
 }
 
-// Returns true if the object is freed.
-pub fn Object.flush(edit self, core: Int) -> Bool {
-  require 0 <= core < @pending.size
-  claim @held == old @held and not @has_entry[core]
-  claim @rounds.last_flushed_in[core] == old @rounds.current
+pub fn Program.flush(edit self, core: Int) { @freed.append(@cache.flush(core)) }
 
-  // Nobody holds a freed object, and no core has a change that could reach its slot's next one.
-  claim if result { @held == 0 and not @has_entry.has(true) }
+pub fn Program.flush_all(edit self) { @freed.append(@cache.flush_all()) }
 
-  // It's freed just when a round ends with every core having flushed since the last disturbance.
-  claim result
-    == (@rounds.current > old @rounds.current
-      and @total.count == 0
-      and every round in @rounds.last_flushed_in { round > @total.disturbed_in })
+// An edit through a Ref changes that object, and no other object or count.
+pub fn overwrite(edit cache: Refcache<Int>, ref: Ref<Int>, value: Int) {
+  claim if (old cache).is_valid() { cache.is_valid() }
+  claim every weak: Weak<Int> {
+    cache.references(weak) == (old cache).references(weak)
+      and cache.object(weak)
+        == if weak == ref.weak() { some(value) } else { (old cache).object(weak) }
+  }
 
-  @empty_table(core)
-  round = @rounds.current
-  @rounds.record_flush(core) and @total.is_queued and @total.review(round) is :free
+  cache.get(ref) = value
 }

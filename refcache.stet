@@ -237,7 +237,7 @@ pub fn Refcache.flush(edit self, core: Int) -> List<T> {
     @is_valid() and every weak: Weak<T> { @references(weak) == (old self).references(weak) }
   }
 
-  claim @has_handed_back(result, old self)
+  claim @has_handed_back(result, old self) and @accounts_for(result, old self)
   claim @room(core) == @table_size()
   claim every weak: Weak<T> { not @is_pending(core, weak) }
 
@@ -269,6 +269,7 @@ pub fn Refcache.flush(edit self, core: Int) -> List<T> {
 pub fn Refcache.flush_all(edit self) -> List<T> {
   claim @round() == old @round() + 1
   claim @has_handed_back(result, old self)
+  claim if (old self).is_valid() { @accounts_for(result, old self) }
   claim if (old self).is_valid() {
     @is_valid() and every weak: Weak<T> { @references(weak) == (old self).references(weak) }
   }
@@ -284,6 +285,7 @@ pub fn Refcache.flush_all(edit self) -> List<T> {
     }
 
     invariant if core == 0 { @round() == old @round() }
+    invariant if (old self).is_valid() { @accounts_for(freed, old self) }
     invariant if (old self).is_valid() { @keeps_objects(old self) and @keeps_deadlines(old self) }
     invariant if (old self).is_valid() {
       @is_valid() and every weak: Weak<T> { @references(weak) == (old self).references(weak) }
@@ -361,7 +363,7 @@ fn Refcache.empty_table(edit self, core: Int) {
 }
 
 fn Refcache.review(edit self, ended_round: Int) -> List<T> {
-  claim @has_handed_back(result, old self)
+  claim @has_handed_back(result, old self) and lists_emptied(result, old @slots, @slots)
   claim if lists_candidates(old @review_queue, old @slots) {
     lists_candidates(@review_queue, @slots)
       and @slots.size == old @slots.size
@@ -376,7 +378,7 @@ fn Refcache.review(edit self, ended_round: Int) -> List<T> {
     invariant 0 <= waiting <= at
       and @review_queue.size == queue.size
       and @slots.size == old @slots.size
-    invariant @has_handed_back(freed, old self)
+    invariant @has_handed_back(freed, old self) and lists_emptied(freed, old @slots, @slots)
     invariant every later in at..queue.size { @review_queue[later] == queue[later] }
     invariant if lists_vacant_slots(old @vacant, old @slots) { lists_vacant_slots(@vacant, @slots) }
     invariant if lists_candidates(queue, old @slots) {

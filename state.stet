@@ -34,6 +34,13 @@ pub spec fn Refcache.has_handed_back(self, freed: [T], before: Refcache<T>) -> B
   }
 }
 
+// Whether each object of `before` is still here, or is in `freed`.
+pub spec fn Refcache.accounts_for(self, freed: [T], before: Refcache<T>) -> Bool {
+  every weak: Weak<T> {
+    if before.object(weak) is some(value) { @has(weak) or freed.count_of(value) >= 1 }
+  }
+}
+
 // An object's true count: its shared total, and all that's pending on the cores.
 pub spec fn Refcache.references(self, weak: Weak<T>) -> Int {
   if @has(weak) { @true_count(weak.index) } else { 0 }
@@ -190,6 +197,13 @@ spec fn Refcache.has_same_objects(self, before: Refcache<T>) -> Bool {
   @slots.size == before.slots.size and every index, slot in @slots {
     slot.generation == before.slots[index].generation
       and identical(slot.value, before.slots[index].value)
+  }
+}
+
+spec fn lists_emptied<T: Owned + Any>(freed: [T], before: [Slot<T>], slots: [Slot<T>]) -> Bool {
+  slots.size == before.size and every index, slot in before {
+    (slots[index].generation == slot.generation and identical(slots[index].value, slot.value))
+      or (slots[index].value is none and slot.value is some(value) and freed.count_of(value) >= 1)
   }
 }
 

@@ -77,3 +77,117 @@ pub fn overwrite(edit cache: Refcache<Int>, ref: Ref<Int>, value: Int) {
 
   cache.get(ref) = value
 }
+
+pub type Call =
+  | insert
+  | acquire(Int, Int)
+  | release(Int, Int)
+  | lookup(Int, Int)
+  | flush(Int)
+  | flush_all
+
+pub fn Program.make(edit self, call: Call) {
+  claim old @cache.round() <= @cache.round() <= old @cache.round() + 1
+  claim if call is :flush_all { @cache.round() == old @cache.round() + 1 }
+  claim (old @weaks).is_prefix_of(@weaks)
+
+  // Only a quiet object is freed, and one only becomes quiet as a round ends.
+  claim every weak in old @weaks {
+    if (old @cache).has(weak) and not (old @cache).is_quiet(weak) {
+      @cache.has(weak) and (@cache.round() > old @cache.round() or not @cache.is_quiet(weak))
+    }
+  }
+
+  // Only a lookup gives a reference to an object that has none.
+  claim every number, weak in old @weaks {
+    if (old @cache).references(weak) == 0 and not call.looks_up(number) {
+      @cache.references(weak) == 0
+    }
+  }
+
+  match call {
+    :insert => @insert()
+    :acquire(core, at) => @acquire(core, at)
+    :release(core, at) => @release(core, at)
+    :lookup(core, number) => _ = @lookup(core, number)
+    :flush(core) => @flush(core)
+    :flush_all => @flush_all()
+  }
+}
+
+spec fn Call.looks_up(self, number: Int) -> Bool { self is :lookup(_, wanted) and wanted == number }
+
+// Rule 2. From any moment at which an object's total isn't zero, or its zero has been disturbed, it
+// lasts for the rest of that round and all of the next.
+pub fn outlasts_a_full_round(edit program: Program, number: Size, calls: [Call]) {
+  require number < program.weaks.size
+  spec weak = (old program).weaks[number]
+  spec start = old program.cache.round()
+  spec is_disturbed = (old program).cache.shared_total(weak) is some(total)
+    and (total != 0 or not (old program).cache.is_quiet(weak))
+  claim if is_disturbed and program.freed.has(number) { program.cache.round() >= start + 2 }
+
+  for call in calls {
+    invariant program.weaks.get(number) == weak and program.cache.round() >= start
+    invariant if is_disturbed and program.cache.round() < start + 2 {
+      program.cache.has(weak)
+        and (program.cache.round() > start or not program.cache.is_quiet(weak))
+    }
+
+    program.make(call)
+  }
+}
+
+// Rule 4. An object that nobody holds or looks up is freed, once, by the time three rounds have
+// ended.
+pub fn is_freed_in_three_rounds(edit program: Program, number: Size, calls: [Call]) {
+  require number < program.weaks.size
+  spec weak = (old program).weaks[number]
+  spec start = old program.cache.round()
+  spec is_abandoned = (every ref in (old program).held { ref.weak() != weak })
+    and every call in calls { not call.looks_up(number) }
+  claim if is_abandoned and program.cache.round() >= start + 3 {
+    program.freed.count_of(number) == 1
+  }
+
+  for call in calls {
+    invariant program.weaks.get(number) == weak
+    invariant if is_abandoned {
+      program.cache.references(weak) == 0
+        and (program.cache.has_expired(weak) or program.cache.deadline(weak) <= start + 2)
+    }
+
+    program.make(call)
+  }
+}
+
+// Rule 5. Cores that start with empty tables, and take and drop references to no more objects than
+// a table has room for, change nothing that they share.
+pub fn writes_nothing_shared(
+  edit cache: Refcache<Int>,
+  edit held: List<Ref<Int>>,
+  few: [Weak<Int>],
+  calls: [Call],
+) {
+  spec is_few = few.size <= (old cache).table_size()
+    and (every ref in old held { few.has(ref.weak()) })
+    and every core in 0..old cache.cores() { (old cache).room(core) == (old cache).table_size() }
+  claim if is_few { cache.has_same_shared_state(old cache) }
+
+  for call in calls {
+    invariant cache.cores() == old cache.cores()
+    invariant if is_few {
+      cache.has_same_shared_state(old cache)
+        and (every ref in held { few.has(ref.weak()) })
+        and every core in 0..cache.cores() {
+          cache.room(core) >= few.count(weak => not cache.is_pending(core, weak))
+        }
+    }
+
+    match call {
+      :acquire(core, at) => held.push(cache.acquire(core, held[at]))
+      :release(core, at) => cache.release(core, held.remove(at))
+      else => {}
+    }
+  }
+}

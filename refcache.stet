@@ -233,10 +233,7 @@ pub fn Refcache.shared_total(self, weak: Weak<T>) -> Int? {
 // the objects that it freed, in no particular order.
 pub fn Refcache.flush(edit self, core: Int) -> List<T> {
   require 0 <= core < @cores()
-  claim if (old self).is_valid() {
-    @is_valid() and every weak: Weak<T> { @references(weak) == (old self).references(weak) }
-  }
-
+  claim if (old self).is_valid() { @is_valid() and @has_same_references(old self) }
   claim @has_handed_back(result, old self) and @accounts_for(result, old self)
   claim @room(core) == @table_size()
   claim every weak: Weak<T> { not @is_pending(core, weak) }
@@ -269,9 +266,11 @@ pub fn Refcache.flush(edit self, core: Int) -> List<T> {
 pub fn Refcache.flush_all(edit self) -> List<T> {
   claim @round() == old @round() + 1
   claim @has_handed_back(result, old self)
-  claim if (old self).is_valid() { @accounts_for(result, old self) }
   claim if (old self).is_valid() {
-    @is_valid() and every weak: Weak<T> { @references(weak) == (old self).references(weak) }
+    @is_valid()
+      and @has_same_references(old self)
+      and @accounts_for(result, old self)
+      and @has_only_freed_quiet(old self)
   }
 
   var freed = List<T>()
@@ -281,14 +280,20 @@ pub fn Refcache.flush_all(edit self) -> List<T> {
     invariant if @round() == old @round() {
       every other in 0..core { @has_flushed(other) }
     } else {
-      @round() == old @round() + 1 and not @has_flushed(0)
+      core > 0 and @round() == old @round() + 1 and not @has_flushed(0)
     }
 
-    invariant if core == 0 { @round() == old @round() }
-    invariant if (old self).is_valid() { @accounts_for(freed, old self) }
-    invariant if (old self).is_valid() { @keeps_objects(old self) and @keeps_deadlines(old self) }
     invariant if (old self).is_valid() {
-      @is_valid() and every weak: Weak<T> { @references(weak) == (old self).references(weak) }
+      @is_valid()
+        and @has_same_references(old self)
+        and @accounts_for(freed, old self)
+        and @has_only_freed_quiet(old self)
+        and @keeps_objects(old self)
+        and @keeps_deadlines(old self)
+    }
+
+    invariant if (old self).is_valid() and @round() == old @round() {
+      every weak: Weak<T> { (old self).is_quiet(weak) or not @is_quiet(weak) }
     }
 
     freed.append(@flush(core))

@@ -46,6 +46,10 @@ pub spec fn Refcache.references(self, weak: Weak<T>) -> Int {
   if @has(weak) { @true_count(weak.index) } else { 0 }
 }
 
+pub spec fn Refcache.has_same_references(self, before: Refcache<T>) -> Bool {
+  every weak: Weak<T> { @references(weak) == before.references(weak) }
+}
+
 // Whether a core's table has an entry for an object, even one whose changes cancel out.
 pub spec fn Refcache.is_pending(self, core: Int, weak: Weak<T>) -> Bool {
   0 <= core < @tables.size and @has(weak) and @tables[core].has(weak.index)
@@ -73,6 +77,12 @@ pub spec fn Refcache.is_between_flushes(self, before: Refcache<T>) -> Bool {
           @is_pending(core, weak) or not before.is_pending(core, weak)
         }
       }
+  }
+}
+
+pub spec fn Refcache.has_only_freed_quiet(self, before: Refcache<T>) -> Bool {
+  every weak: Weak<T> {
+    if before.has(weak) { @has(weak) or before.is_quiet(weak) }
   }
 }
 

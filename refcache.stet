@@ -7,7 +7,7 @@
 
 pub module
 
-part state
+part state, validity
 
 import clock { random_id }
 import ./pending { Pending }

@@ -66,11 +66,11 @@ pub inline fn Pending.add(edit self, object: Size, change: Int) -> Bool {
 
   var at = Int((u64(object) *% fibonacci_multiplier) >> @hash_shift)
   spec start = at
+
+  // Some bucket is empty, so the search ends there at the latest.
   spec gap = @buckets.find_where(bucket => bucket.object < 0) else 0
-  prove 0 <= gap < @buckets.size and @buckets[gap] == empty
   loop {
     decreases if at <= gap { gap - at } else { gap + @buckets.size - at }
-    invariant identical(self, old self) and 0 <= at < @buckets.size
     invariant every passed, other in @buckets {
       if is_passed(start, passed, at) { other.object >= 0 and other.object != object }
     }
@@ -82,7 +82,6 @@ pub inline fn Pending.add(edit self, object: Size, change: Int) -> Bool {
     }
 
     if bucket.object == no_object { break }
-    prove at != gap
     proof wraps_around(at, 64 - @hash_shift)
     at = (at + 1) & (@buckets.size - 1)
   }

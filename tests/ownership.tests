@@ -1,6 +1,6 @@
 // These tests see only what the package's users do.
 
-import refcache { Ref, Refcache }
+import refcache { Ref, Refcache, Weak }
 import sim
 import tasks
 
@@ -116,6 +116,18 @@ test "another counter's weak reference doesn't find the object that has its plac
   expect algebra.weak() != botany.weak()
   ours.release(0, botany)
   theirs.release(0, algebra)
+}
+
+test "among many counters, no two give out the same weak reference" {
+  var weaks = Set<Weak<Text>>()
+  for _ in 0..2000 {
+    var cache = Refcache<Text>.new(1, table_size: 1)
+    ref = cache.insert("Algebra")
+    weaks.add(ref.weak())
+    ref.forget()
+  }
+
+  expect weaks.size == 2000
 }
 
 test "another counter's weak reference doesn't find a vacant slot" {

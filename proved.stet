@@ -66,9 +66,10 @@ pub fn Program.flush(edit self, core: Int) { @freed.append(@cache.flush(core)) }
 
 pub fn Program.flush_all(edit self) { @freed.append(@cache.flush_all()) }
 
-// An edit through a Ref changes that object, and no other object or count.
+// An edit through a Ref changes that object, and no other object, count or review.
 pub fn overwrite(edit cache: Refcache<Int>, ref: Ref<Int>, value: Int) {
   claim if (old cache).is_valid() { cache.is_valid() }
+  claim cache.is_between_flushes(old cache) and cache.keeps_deadlines(old cache)
   claim every weak: Weak<Int> {
     cache.references(weak) == (old cache).references(weak)
       and cache.object(weak)

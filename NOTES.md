@@ -6,7 +6,8 @@
   the shortest wait that has every core flush after the disturbance, whatever their order.
 - **What disturbs a total of zero?** The spec names a total that rises and falls back. Two more
   things are counted, since an object could otherwise be freed while it's in use: a weak lookup,
-  and a flush of changes that cancel each other out.
+  and a flush of changes that cancel each other out. So a lookup that revives an object can write
+  to its total before any flush, at most once in a round. Rule 5 is about `acquire` and `release`.
 - **Are the cores threads?** The spec says "simulated", so a core is a number that the caller passes,
   and the caller says when each one flushes. The package starts no threads and has no timer.
 - **Is a random number an acceptable way to tell counters apart?** Rules 1 and 3 have to hold in a

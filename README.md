@@ -76,18 +76,37 @@ after 4,000. These times are from one thread of a shared machine, and include th
 | 100,000, evenly, so that tables always overflow | about 16 ns | nearly every call |
 
 ## What's proved, and what's tested
-**Proved** (rounds.stet, total.stet and proved.stet), for any number of cores and any order of calls:
-- A round ends exactly when the last core flushes in it.
-- The review frees an object exactly when its total is zero, and wasn't disturbed in the round that
-  just ended. Each change that leaves the total at zero restarts that wait, as does a lookup.
-- Under those rules, nobody holds an object when it's freed, and no core has a change pending for it.
+**Proved** of the calls that you make, on one counter, for any number of cores, any table size and
+any order of calls. The numbers are those of the rules in NOTES.md.
+1. An object is never freed while you hold a `Ref` to it.
+2. A round ends exactly when the last core flushes in it. That flush frees just the objects whose
+   totals were zero all through the round, with no lookup and no flushed change. From any moment at
+   which its total isn't zero, an object lasts for the rest of that round and all of the next.
+3. A lookup gives the very object that you asked for, and says `:gone` only if it has been freed.
+   What's gone stays gone, even when its memory is used again. An edit through `get` changes that
+   object alone.
+4. An object that nobody holds or looks up is freed by the time three rounds have ended, and each
+   `flush_all` ends one. A flush hands it back, exactly once. `close` returns just the rest.
+5. Cores that have flushed, and then acquire and release at most `table_size` objects, change only
+   their own tables. So does a lookup that has room in its table, unless it's the first to disturb
+   a zero in that round.
 
-The last proof follows one object through the package's own code for rounds and totals, with plain
-lists in place of the cores' tables and its own short copy of the calls that connect them.
+proved.stet has these for any program, and refcache.stet says what each call does, in the terms of
+state.stet. The proofs go down through the hash tables, the review queue and the reuse of memory.
 
-**Only tested:** the hash tables, the review queue, the reuse of memory, and the public calls in
-refcache.stet. So it's tests that show that those follow the proved rules, that a lookup never finds
-the wrong object, that an unused object is freed exactly once, and that shared writes are rare.
-Generated histories are compared with a plain version, and with a record of who holds what.
+**Where the proofs stop:**
+- They're about calls that return. A search of a table and a flush are proved to end, but it's only
+  tested that a correct call doesn't panic.
+- They take it that a `Ref` is never copied, lost, made up or used after its release. The compiler
+  refuses those, and test/misuse.sh checks that it does.
+- They take it that each `Ref` and `Weak` goes to the counter that made it.
+- The rules are proved for a counter of `Int`s. The code is the same for any type, and never looks
+  inside an object.
 
-**Checked at run time:** core numbers, indexes and overflow.
+**Only tested:**
+- That a counter refuses another's `Ref`s and `Weak`s, which rests on their random numbers.
+- `candidates()`, and how many `shared_writes` a flush or a full table makes. Generated histories
+  compare those with a plain version, along with each total and all that's freed.
+- Objects that hold `Ref`s, and threads that share a counter behind a lock.
+
+**Checked at run time:** that a `Ref` belongs to this counter, core numbers, indexes and overflow.

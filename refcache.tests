@@ -26,6 +26,17 @@ test "nothing is freed while one core hasn't flushed" {
   expect cache.flush(2) == ["Algebra"]
 }
 
+test "flushing all cores includes those that have already flushed in this round" {
+  var cache = Refcache<Text>.new(3)
+  first = cache.insert("Algebra")
+  expect_nothing_freed(edit cache, [each(0..3), each(0..3)])
+  for core in 0..3 { cache.acquire(core, first).forget() }
+
+  expect cache.flush_all() == []
+  expect cache.shared_total(first.weak()) == 4 and cache.round() == 2
+  first.forget()
+}
+
 test "a total of zero isn't believed while another core has a reference pending" {
   var cache = Refcache<Text>.new(2)
   first = cache.insert("Algebra")

@@ -6,7 +6,7 @@ import refcache { Ref, Refcache, Weak }
 import ./plain { Plain }
 
 type Few = Int where 1 <= it <= 4
-type Action = insert | acquire | release | lookup | flush
+type Action = insert | acquire | release | lookup | flush | flush_all
 
 // Both numbers are taken modulo however many there are to choose from.
 data Step { action: Action, core: u8, target: u8 }
@@ -38,6 +38,7 @@ fn World.run(edit self, step: Step) {
       @lookup(core, @histories.size - 1 - target % @histories.size)
     }
     :flush => @flush(core)
+    :flush_all => @flush_all()
   }
 
   for holder in @holders { expect @cache.get(holder.ref) == holder.id }
@@ -84,14 +85,29 @@ fn World.lookup(edit self, core: Int, id: Int) {
 fn World.flush(edit self, core: Int) {
   for edit history in @histories { history.flushed_since_last_use.add(core) }
   freed = @cache.flush(core)
+  @judge_freed(freed)
+  expect freed.sorted() == @plain.flush(core).sorted()
+}
+
+fn World.flush_all(edit self) {
+  var expected = List<Int>()
+  for core in 0..@cache.cores() {
+    for edit history in @histories { history.flushed_since_last_use.add(core) }
+    expected.append(@plain.flush(core))
+  }
+
+  freed = @cache.flush_all()
+  @judge_freed(freed)
+  expect freed.sorted() == expected.sorted()
+}
+
+fn World.judge_freed(edit self, freed: [Int]) {
   for id in freed {
     for holder in @holders { expect holder.id != id }
     expect not @histories[id].is_freed
     expect @histories[id].flushed_since_last_use.size == @cache.cores()
     @histories[id].is_freed = true
   }
-
-  expect freed.sorted() == @plain.flush(core).sorted()
 }
 
 // Drops every reference. Three rounds later, nothing may be left.
@@ -121,6 +137,7 @@ test "so does a long one that hovers around zero" (cores: Few, table_size: Few, 
       0 => :insert
       1..=2 => :lookup
       3..=11 => if rng.below(4) < world.holders.size { :release } else { :acquire }
+      12 => :flush_all
       else => :flush
     }
 

@@ -117,6 +117,7 @@ pub fn Refcache.candidates(self) -> Size { @review_queue.size }
 
 // Stores an object, and returns the first reference to it.
 pub fn Refcache.insert(edit self, take value: T) -> Ref<T> {
+  claim identical(@tables, old @tables) and @shared_writes == old @shared_writes
   claim identical(@object(result.weak()), some(value)) and not (old self).has_expired(result.weak())
   claim every other: T {
     @count_of(other) == (old self).count_of(other) + Int(identical(other, value))
@@ -149,6 +150,7 @@ pub fn Refcache.get(self, ref: Ref<T>) -> edit T {
 // Takes another reference to an object, on this core.
 pub inline fn Refcache.acquire(edit self, core: Int, ref: Ref<T>) -> Ref<T> {
   require 0 <= core < @cores()
+  claim @leaves_other_tables(core, old self)
   claim result.weak() == ref.weak()
   claim if (old self).is_valid() and (old self).references(ref.weak()) >= 1 {
     @is_valid() and every weak: Weak<T> {
@@ -168,6 +170,7 @@ pub inline fn Refcache.acquire(edit self, core: Int, ref: Ref<T>) -> Ref<T> {
 // Drops a reference, on this core. It needn't be the core that took it.
 pub inline fn Refcache.release(edit self, core: Int, take ref: Ref<T>) {
   require 0 <= core < @cores()
+  claim @leaves_other_tables(core, old self)
   claim if (old self).is_valid() and (old self).references(ref.weak()) >= 1 {
     @is_valid() and every weak: Weak<T> {
       @references(weak) == (old self).references(weak) - Int(weak == ref.weak())
@@ -187,6 +190,8 @@ pub inline fn Refcache.release(edit self, core: Int, take ref: Ref<T>) {
 // under review, at the cost of at most one shared write in a round.
 pub inline fn Refcache.lookup(edit self, core: Int, weak: Weak<T>) -> Lookup<T> {
   require 0 <= core < @cores()
+  claim @leaves_other_tables(core, old self)
+  claim if result is :gone { identical(self, old self) }
   claim not @is_quiet(weak)
   claim if result is :found(ref) { ref.weak() == weak and @has(weak) } else { not @has(weak) }
   claim if (old self).is_valid() {
@@ -236,6 +241,7 @@ pub fn Refcache.flush(edit self, core: Int) -> List<T> {
   claim if (old self).is_valid() { @is_valid() and @has_same_references(old self) }
   claim @has_handed_back(result, old self) and @accounts_for(result, old self)
   claim terminates
+  claim @leaves_other_tables(core, old self)
   claim @room(core) == @table_size()
   claim every weak: Weak<T> { not @is_pending(core, weak) }
 
@@ -323,6 +329,7 @@ fn Refcache.check_owner(self, ref: Ref<T>) {
 }
 
 inline fn Refcache.record(edit self, core: Int, index: Size, change: Int) {
+  claim @leaves_other_tables(core, old self)
   claim @has_same_objects(old self) and @has_handed_back([], old self)
   claim every other in 0..@slots.size {
     @true_count(other) == (old self).true_count(other) + if other == index { change } else { 0 }

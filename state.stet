@@ -139,10 +139,16 @@ pub spec fn Refcache.has_same_shared_state(self, before: Refcache<T>) -> Bool {
     and @shared_writes == before.shared_writes
 }
 
+// Whether every core's table but this one's is as it was.
+pub spec fn Refcache.leaves_other_tables(self, core: Int, before: Refcache<T>) -> Bool {
+  @tables.size == before.tables.size
+    and every other, table in @tables { other == core or identical(table, before.tables[other]) }
+}
+
 // Whether all that has changed in the tables since `before` is one core's entry for one slot.
 spec fn Refcache.has_only_noted(self, core: Int, index: Size, before: Refcache<T>) -> Bool {
   0 <= core < @tables.size == before.tables.size
-    and (every other, table in @tables { other == core or identical(table, before.tables[other]) })
+    and @leaves_other_tables(core, before)
     and @tables[core].is_same_apart_from(index, before.tables[core])
     and @tables[core].has(index)
     and @room(core) == before.room(core) - Int(not before.tables[core].has(index))

@@ -85,7 +85,7 @@ spec fn Refcache.has_published(self, core: Int, before: Refcache<T>) -> Bool {
     and identical(@rounds, before.rounds)
     and @vacant == before.vacant
     and @tables[core].capacity == before.tables[core].capacity
-    and (every other, table in @tables { other == core or identical(table, before.tables[other]) })
+    and @leaves_other_tables(core, before)
     and (every index: Size {
       if @tables[core].has(index) { before.tables[core].has(index) }
     })

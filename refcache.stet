@@ -242,8 +242,7 @@ pub fn Refcache.flush(edit self, core: Int) -> List<T> {
   claim @has_handed_back(result, old self) and @accounts_for(result, old self)
   claim terminates
   claim @leaves_other_tables(core, old self)
-  claim @room(core) == @table_size()
-  claim every weak: Weak<T> { not @is_pending(core, weak) }
+  claim @has_nothing_pending(core)
 
   // The round ends with the last core to flush in it.
   spec ends_round = every other in 0..old @cores() {
@@ -272,6 +271,7 @@ pub fn Refcache.flush(edit self, core: Int) -> List<T> {
 // Flushes each core once, which ends one round, and returns the objects that were freed.
 pub fn Refcache.flush_all(edit self) -> List<T> {
   claim @round() == old @round() + 1
+  claim every core in 0..@cores() { @has_nothing_pending(core) }
   claim @has_handed_back(result, old self)
   claim if (old self).is_valid() {
     @is_valid()
@@ -284,6 +284,7 @@ pub fn Refcache.flush_all(edit self) -> List<T> {
   for core in 0..@cores() {
     invariant @has_handed_back(freed, old self)
     invariant @cores() == old @cores() and @table_size() == (old self).table_size()
+    invariant every other in 0..core { @has_nothing_pending(other) }
     invariant if @round() == old @round() {
       every other in 0..core { @has_flushed(other) }
     } else {

@@ -72,6 +72,11 @@ pub spec fn Refcache.has_room_for(self, core: Int, weak: Weak<T>) -> Bool {
   @is_pending(core, weak) or @room(core) > 0
 }
 
+// Whether a core's table is empty.
+pub spec fn Refcache.has_nothing_pending(self, core: Int) -> Bool {
+  @room(core) == @table_size() and every weak: Weak<T> { not @is_pending(core, weak) }
+}
+
 // The rest compare a Refcache with what it was before a call.
 
 // Whether each object of `before` is either unchanged or freed, and those that were freed still

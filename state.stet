@@ -107,22 +107,28 @@ pub spec fn Refcache.has_same_references(self, before: Refcache<T>) -> Bool {
   every weak: Weak<T> { @references(weak) == before.references(weak) }
 }
 
-// Whether, since `before`, no core has flushed and no object has been freed or become quiet. One
-// that's still quiet has had none of its entries moved out of a table.
+// Whether, since `before`, no core has flushed and no object has been freed or become quiet.
 pub spec fn Refcache.is_between_flushes(self, before: Refcache<T>) -> Bool {
   identical(@rounds, before.rounds) and every weak: Weak<T> {
-    (@has(weak) or not before.has(weak))
-      and if @is_quiet(weak) {
-        before.is_quiet(weak) and every core in 0..@cores() {
-          @is_pending(core, weak) or not before.is_pending(core, weak)
-        }
-      }
+    (@has(weak) or not before.has(weak)) and @is_no_quieter(weak, before)
   }
 }
 
+// Whether an object that's quiet already was, and has had none of its entries moved out of a table.
+spec fn Refcache.is_no_quieter(self, weak: Weak<T>, before: Refcache<T>) -> Bool {
+  if @is_quiet(weak) {
+    before.is_quiet(weak)
+      and every core in 0..@cores() { @is_pending(core, weak) or not before.is_pending(core, weak) }
+  }
+}
+
+// Whether each object that has been freed since `before` was quiet, and in no core's table.
 pub spec fn Refcache.has_only_freed_quiet(self, before: Refcache<T>) -> Bool {
   every weak: Weak<T> {
-    if before.has(weak) { @has(weak) or before.is_quiet(weak) }
+    if before.has(weak) and not @has(weak) {
+      before.is_quiet(weak)
+        and every core in 0..before.cores() { not before.is_pending(core, weak) }
+    }
   }
 }
 

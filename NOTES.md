@@ -1,6 +1,10 @@
 # Notes
 
 ## Open questions about the spec
+- **May a request that panics keep an object alive for good?** Today it does, with no warning: its
+  `Ref` is lost, so rule 4 never frees the object. Stet's cleanups run after a panic, but can't hold
+  a `Ref`. The alternative is to record which worker holds each one, so that a dead worker's can all
+  be released. That changes the interface, and adds work to each call.
 - **How long is "a full review period"?** It's taken to be one whole round that begins after the
   total was last disturbed. A round ends when every core has flushed at least once in it. That's
   the shortest wait that has every core flush after the disturbance, whatever their order.

@@ -57,8 +57,11 @@ and run it with `stet build demo/main.stet -o tmp/demo && tmp/demo`.
   empty its table early, so size the table for the busy objects.
 - **A `Ref` can't be copied or dropped.** A program that releases one twice, uses it afterward or
   loses it doesn't compile.
+- **A panic does lose the `Ref`s that its task holds,** and their objects stay until `close`. If
+  your program carries on after a panic, take and release them outside the `tasks.isolated` call.
 - **Objects may hold `Ref`s.** Release those as `flush` hands the objects back, and end the counter
-  with `close`. A cycle is never freed, so make one of its links a `Weak`.
+  with `close`. A cycle is never freed, so make one of its links a `Weak`. `acquire` can't be
+  given a `Ref` that's inside one of the counter's objects, so use `lookup` on its `weak()`.
 - **A `Ref` or a `Weak` belongs to the counter that made it.** In any other, a `Ref` panics and a
   `Weak` is gone. Counters are told apart by their random numbers, so such a call has one chance in
   2^61 of slipping through. A counter can't be copied. Naming a core that isn't there panics too.
@@ -97,8 +100,9 @@ state.stet. The proofs go down through the hash tables, the review queue and the
 **Where the proofs stop:**
 - They're about calls that return. A search of a table and a flush are proved to end, but it's only
   tested that a correct call doesn't panic.
-- They take it that a `Ref` is never copied, lost, made up or used after its release. The compiler
-  refuses those, and test/misuse.sh checks that it does.
+- They take it that a `Ref` is never copied, made up or used after its release. The compiler refuses
+  those, and test/misuse.sh checks that it does. One that's forgotten, or lost in a panic, counts
+  as held for good.
 - They take it that each `Ref` and `Weak` goes to the counter that made it.
 - The rules are proved for a counter of `Int`s. The code is the same for any type, and never looks
   inside an object.

@@ -24,6 +24,34 @@ test "objects can hold references, which the caller releases as each is freed" {
   for _ in take cache.close() { panic("every course was freed") }
 }
 
+test "a lookup takes another reference from one that's inside an object" {
+  var cache = Refcache<Course>.new(1)
+  algebra = cache.insert(Course { name: "Algebra", prerequisite: none })
+  calculus = cache.insert(Course { name: "Calculus", prerequisite: algebra })
+  weak = cache.get(calculus).prerequisite?.weak() else panic("Calculus has a prerequisite")
+  :found(ref) = cache.lookup(0, weak) else panic("Calculus holds Algebra")
+  expect cache.get(ref).name == "Algebra"
+
+  cache.release(0, ref)
+  cache.release(0, calculus)
+  for course in take cache.close() {
+    Course { prerequisite, .. } = take course
+    if take prerequisite is some(left) { left.forget() }
+  }
+}
+
+test "a reference that's held outside a task can be released after that task panics" {
+  var cache = Refcache<Text>.new(1)
+  ref = cache.insert("Algebra")
+  sim.allow_panics(1)
+  expect tasks.isolated(() => {
+    if cache.get(ref) == "Algebra" { panic("the request has a bug") }
+  }) fails tasks.StopReport { reason: :panic, .. }
+
+  cache.release(0, ref)
+  expect cache.flush_all() + cache.flush_all() == ["Algebra"]
+}
+
 test "closing returns the objects that are held, forgotten or under review, but not the freed" {
   var cache = Refcache<Text>.new(1)
   held = cache.insert("held")

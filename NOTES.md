@@ -16,7 +16,9 @@
   and the caller says when each one flushes. The package starts no threads and has no timer.
 - **Is a random number an acceptable way to tell counters apart?** Rules 1 and 3 have to hold in a
   program with several counters, and Stet has no globals to number them with. So each draws one.
-  An importer has to grant that, and a mix-up has one chance in 2^61 of going unnoticed.
+  An importer has to grant that, and a mix-up has one chance in 2^61 of going unnoticed. But
+  two counters that a simulator makes from the same seed draw the same number. Releasing a `Ref` in
+  the wrong one can then free an object that's held, with no panic.
 
 ## Rules that must always hold
 1. My object is never freed while I hold a reference to it, whichever cores took and dropped it.

@@ -54,7 +54,8 @@ and run it with `stet build demo/main.stet -o tmp/demo && tmp/demo`.
 - **Shared writes are rare while a core touches at most `table_size` objects between flushes.** It
   then writes to each one's total at most once, as it flushes. A lookup of an object whose total is
   zero can add one write in a round, for all cores together. One object too many makes the core
-  empty its table early, so size the table for the busy objects.
+  empty its table early, so size the table for the busy objects. Each core's table takes 64 to 128
+  bytes for each object that it has room for, from the start.
 - **A `Ref` can't be copied or dropped.** A program that releases one twice, uses it afterward or
   loses it doesn't compile.
 - **A panic does lose the `Ref`s that its task holds,** and their objects stay until `close`. If
@@ -64,7 +65,9 @@ and run it with `stet build demo/main.stet -o tmp/demo && tmp/demo`.
   given a `Ref` that's inside one of the counter's objects, so use `lookup` on its `weak()`.
 - **A `Ref` or a `Weak` belongs to the counter that made it.** In any other, a `Ref` panics and a
   `Weak` is gone. Counters are told apart by their random numbers, so such a call has one chance in
-  2^61 of slipping through. A counter can't be copied. Naming a core that isn't there panics too.
+  2^61 of slipping through. If you provide `Random` yourself, don't start two counters from the same
+  seed, or each can take the other's `Ref`s for its own. A counter can't be copied. Naming a core
+  that isn't there panics too.
 - **The cores are simulated.** A counter is one value, and starts no threads. Real threads can
   share one behind a lock, as in tests/threads.tests, but then they take turns.
 
@@ -88,14 +91,16 @@ any order of calls. The numbers are those of the rules in NOTES.md.
 3. A lookup gives the very object that you asked for, and says `:gone` only if it has been freed.
    What's gone stays gone, even when its memory is used again. An edit through `get` changes that
    object alone.
-4. An object that nobody holds or looks up is freed by the time three rounds have ended, and each
-   `flush_all` ends one. A flush hands it back, exactly once. `close` returns just the rest.
-5. Cores that have flushed, and then acquire and release at most `table_size` objects, change only
-   their own tables. So does a lookup that has room in its table, unless it's the first to disturb
-   a zero in that round.
+4. An object that nobody holds or looks up is freed by the time three rounds have ended. A flush
+   hands it back, exactly once. Each `flush_all` empties every table and ends one round. `close`
+   returns just the objects that are left.
+5. After it flushes, a core can acquire and release `table_size` different objects and change only
+   its own table, whatever the other cores do. A lookup counts the same way, but also makes one
+   shared write if it's the first thing to disturb that object's zero in the round.
 
-proved.stet has these for any program, and refcache.stet says what each call does, in the terms of
-state.stet. The proofs go down through the hash tables, the review queue and the reuse of memory.
+refcache.stet says what each call does, in the terms of state.stet, and proved.stet follows those
+claims through a program's calls. The proofs go down through the hash tables, the review queue and
+the reuse of memory.
 
 **Where the proofs stop:**
 - They're about calls that return. A search of a table and a flush are proved to end, but it's only

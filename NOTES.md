@@ -1,30 +1,33 @@
 # Notes
 
 ## Open questions about the spec
-- **May a request that panics keep an object alive for good?** Today it does, with no warning: its
-  `Ref` is lost, so rule 4 never frees the object. Stet's cleanups run after a panic, but can't hold
-  a `Ref`. The alternative is to record which worker holds each one, so that a dead worker's can all
-  be released. That changes the interface, and adds work to each call.
-- **How long is "a full review period"?** It's taken to be one whole round that begins after the
-  total was last disturbed. A round ends when every core has flushed at least once in it. That's
-  the shortest wait that has every core flush after the disturbance, whatever their order.
-- **What disturbs a total of zero?** The spec names a total that rises and falls back. Two more
-  things are counted, since an object could otherwise be freed while it's in use: a weak lookup,
-  and a flush of changes that cancel each other out. So a lookup that revives an object can write
-  to its total before any flush, at most once in a round. Rule 5 is about `acquire` and `release`.
-- **Are the cores threads?** The spec says "simulated", so a core is a number that the caller passes,
-  and the caller says when each one flushes. The package starts no threads and has no timer.
-- **Is a random number an acceptable way to tell counters apart?** Rules 1 and 3 have to hold in a
-  program with several counters, and Stet has no globals to number them with. So each draws one.
-  An importer has to grant that, and a mix-up has one chance in 2^61 of going unnoticed. But
-  two counters that a simulator makes from the same seed draw the same number. Releasing a `Ref` in
-  the wrong one can then free an object that's held, with no panic.
+None.
 
 ## Rules that must always hold
+These hold however cores park, wake and join.
 1. My object is never freed while I hold a reference to it, whichever cores took and dropped it.
-2. An object is freed only after every core has flushed, and its total has stayed at zero,
+2. An object is freed only after every awake core has flushed, and its total has stayed at zero,
    undisturbed, for a full round. A total that rises and falls back starts that wait again.
 3. A weak lookup gives me the very object that I asked for, which stays until I release it, or
    tells me that it's gone. It never gives me another object, and what's gone stays gone.
-4. An object that nobody holds or looks up is freed, exactly once, if the cores keep flushing.
-5. Taking and dropping references to a few objects writes to no shared counter until I flush.
+4. An object that nobody holds or looks up is freed, exactly once, by the time three rounds have
+   ended.
+5. Taking and dropping references to a few objects writes to no shared counter until I flush. The
+   one exception is that a parked core tells the round that it's awake.
+6. A parked core has nothing pending, and never holds up freeing.
+7. While every core is parked, the counter keeps only objects that someone holds or has given up
+   for good.
+
+## Other rules
+- Parking flushes a core, and counts as its flush in this round. Parking or flushing a core that's
+  already parked changes nothing. A new counter's cores are all awake.
+- A parked core wakes when it acquires, releases or finds an object, and at no other time. The round
+  then waits for it, unless it has already flushed or parked in this round.
+- A parking that ends a round belongs to that round. If the core wakes in the next, that one waits
+  for it.
+- The last core to park ends two rounds, and is handed every object that nobody holds.
+- A core that joins gets the next unused number and the others' table size, and starts parked.
+- Flushing all cores flushes the awake ones in order of number, and ends exactly one round, even if
+  none is awake.
+- The round waits for no core only when every core is parked.
+- Parked cores don't slow an awake core's calls or its flush.

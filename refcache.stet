@@ -105,6 +105,9 @@ pub fn Refcache.cores(self) -> Size { @tables.size }
 // The current round, starting from 1. It ends when every core has flushed in it.
 pub fn Refcache.round(self) -> Int { @rounds.current }
 
+// The cores that the current round still waits for, in ascending order.
+pub fn Refcache.waiting_for(self) -> List<Int> { @rounds.waiting_for() }
+
 // How many objects haven't been freed, including those under review.
 pub fn Refcache.size(self) -> Size {
   claim if @is_valid() { result == @slots.count(slot => slot.value is not none) }

@@ -23,7 +23,9 @@ test "nothing is freed while one core hasn't flushed" {
   cache.release(0, algebra)
   expect_nothing_freed(edit cache, [0, 1, 2])
   for _ in 0..100 { expect_nothing_freed(edit cache, [0, 1]) }
+  expect cache.waiting_for() == [2]
   expect cache.flush(2) == ["Algebra"]
+  expect cache.waiting_for() == [0, 1, 2]
 }
 
 test "flushing all cores includes those that have already flushed in this round" {

@@ -18,6 +18,16 @@ pub fn Rounds.new(cores: Size) -> Rounds {
   Rounds { current: 1, last_flushed_in: List.filled(cores, 0), cores_to_flush: cores }
 }
 
+// Returns the cores that this round still waits for, in ascending order.
+pub fn Rounds.waiting_for(self) -> List<Int> {
+  var waiting = List<Int>()
+  for core, round in @last_flushed_in {
+    if round < @current { waiting.push(core) }
+  }
+
+  waiting
+}
+
 // Records that a core has flushed, and returns true if that ended the round.
 pub fn Rounds.record_flush(edit self, core: Int) -> Bool {
   require 0 <= core < @last_flushed_in.size

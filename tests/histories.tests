@@ -45,6 +45,7 @@ fn World.run(edit self, step: Step) {
   for id, history in @histories { expect @cache.shared_total(history.weak) == @plain.total(id) }
   expect @cache.size() == @histories.count(history => not history.is_freed)
   expect @cache.round() == @plain.round
+  expect @cache.waiting_for() == @plain.waiting_for()
   expect @cache.candidates() == @plain.candidates()
   expect @cache.shared_writes == @plain.shared_writes
 }

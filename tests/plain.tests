@@ -25,6 +25,10 @@ pub fn Plain.total(self, id: Int) -> Int? { @objects.get(id)?.total }
 
 pub fn Plain.candidates(self) -> Int { @objects.count((_, object) => object.is_candidate) }
 
+pub fn Plain.waiting_for(self) -> List<Int> {
+  List.filled_by(@tables.size, core => core).filter(core => not @flushed_cores.has(core))
+}
+
 pub fn Plain.change(edit self, core: Int, id: Int, change: Int) {
   if not @tables[core].has(id) and @tables[core].size == @table_size { @publish(core) }
   @tables[core].get_or_insert(id, 0) += change

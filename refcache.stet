@@ -4,6 +4,9 @@
 // comes to zero waits in a review queue, and is freed only after a full round of flushes in which
 // nothing disturbed that zero. The scheme is Refcache, from "RadixVM: Scalable address spaces for
 // multithreaded applications" (Clements, Kaashoek and Zeldovich, 2013).
+//
+// A core that goes idle can park. Its table is then empty, so no round has to wait for it, and it
+// wakes before it notes another change.
 
 pub module
 
@@ -48,7 +51,7 @@ pub unique type Refcache<T: Owned + Any> {
   // How many times a core has written to an object's shared total, to change or to disturb it.
   pub readonly shared_writes: Size,
 }
-  claim @tables.size == @rounds.last_flushed_in.size
+  claim @tables.size == @rounds.cores.size
   claim every table in @tables { table.capacity == @tables[0].capacity }
   claim @first_generation >= 0 and @first_generation % 2 == 0
 
@@ -100,12 +103,20 @@ pub fn Refcache.new(cores: Size, table_size: Size = 64) -> Refcache<T> uses Rand
   }
 }
 
+// How many cores there are, including those that are parked.
 pub fn Refcache.cores(self) -> Size { @tables.size }
 
-// The current round, starting from 1. It ends when every core has flushed in it.
+pub fn Refcache.is_parked(self, core: Int) -> Bool {
+  require 0 <= core < @cores()
+
+  @rounds.cores[core].is_parked
+}
+
+// The current round, starting from 1. It ends when every awake core has flushed in it.
 pub fn Refcache.round(self) -> Int { @rounds.current }
 
-// The cores that the current round still waits for, in ascending order.
+// The cores that the current round still waits for, in ascending order. It's empty only when every
+// core is parked.
 pub fn Refcache.waiting_for(self) -> List<Int> { @rounds.waiting_for() }
 
 // How many objects haven't been freed, including those under review.
@@ -150,7 +161,7 @@ pub fn Refcache.get(self, ref: Ref<T>) -> edit T {
   @slots[ref.index].value else panic("a Ref never matches a vacant slot")
 }
 
-// Takes another reference to an object, on this core.
+// Takes another reference to an object, on this core, and wakes the core if it's parked.
 pub inline fn Refcache.acquire(edit self, core: Int, ref: Ref<T>) -> Ref<T> {
   require 0 <= core < @cores()
   claim @leaves_other_tables(core, old self)
@@ -170,7 +181,8 @@ pub inline fn Refcache.acquire(edit self, core: Int, ref: Ref<T>) -> Ref<T> {
   Ref { index: ref.index, generation: ref.generation }
 }
 
-// Drops a reference, on this core. It needn't be the core that took it.
+// Drops a reference, on this core, and wakes the core if it's parked. It needn't be the core that
+// took it.
 pub inline fn Refcache.release(edit self, core: Int, take ref: Ref<T>) {
   require 0 <= core < @cores()
   claim @leaves_other_tables(core, old self)
@@ -190,7 +202,8 @@ pub inline fn Refcache.release(edit self, core: Int, take ref: Ref<T>) {
 }
 
 // Takes a reference, on this core, to an object that hasn't been freed. That revives one that's
-// under review, at the cost of at most one shared write in a round.
+// under review, at the cost of at most one shared write in a round. A parked core wakes only if
+// the object is found.
 pub inline fn Refcache.lookup(edit self, core: Int, weak: Weak<T>) -> Lookup<T> {
   require 0 <= core < @cores()
   claim @leaves_other_tables(core, old self)
@@ -236,9 +249,9 @@ pub fn Refcache.shared_total(self, weak: Weak<T>) -> Int? {
   if @has(weak) { @slots[weak.index].total.count } else { none }
 }
 
-// Adds a core's pending changes to the shared totals. Every core has to keep calling this, even an
-// idle one, or nothing is freed. The flush that ends a round reviews the candidates, and returns
-// the objects that it freed, in no particular order.
+// Adds a core's pending changes to the shared totals. Every awake core has to keep calling this,
+// or nothing is freed. The flush that ends a round reviews the candidates, and returns the objects
+// that it freed, in no particular order. On a parked core, it does nothing.
 pub fn Refcache.flush(edit self, core: Int) -> List<T> {
   require 0 <= core < @cores()
   claim if (old self).is_valid() { @is_valid() and @has_same_references(old self) }
@@ -266,12 +279,30 @@ pub fn Refcache.flush(edit self, core: Int) -> List<T> {
     }
   }
 
+  if @is_parked(core) { return [] }
+
   @empty_table(core)
   round = @rounds.current
   if @rounds.record_flush(core) { @review(round) } else { [] }
 }
 
-// Flushes each core once, which ends one round, and returns the objects that were freed.
+// Flushes a core, and returns the objects that this freed. No round then waits for it until it
+// wakes, and the references that it took stay good. On a parked core, it does nothing.
+//
+// The last core to park ends two rounds, and is handed every object that nobody holds.
+pub fn Refcache.park(edit self, core: Int) -> List<T> {
+  require 0 <= core < @cores()
+
+  if @is_parked(core) { return [] }
+
+  var freed = @flush(core)
+  @rounds.park(core)
+  if @rounds.is_idle() { freed.append(@end_idle_round()) }
+  freed
+}
+
+// Flushes each awake core once, in order, and returns the objects that were freed. That ends one
+// round, even if every core is parked.
 pub fn Refcache.flush_all(edit self) -> List<T> {
   claim @round() == old @round() + 1
   claim every core in 0..@cores() { @has_nothing_pending(core) }
@@ -282,6 +313,8 @@ pub fn Refcache.flush_all(edit self) -> List<T> {
       and @accounts_for(result, old self)
       and @has_only_freed_quiet(old self)
   }
+
+  if @rounds.is_idle() { return @end_idle_round() }
 
   var freed = List<T>()
   for core in 0..@cores() {
@@ -351,10 +384,11 @@ inline fn Refcache.record(edit self, core: Int, index: Size, change: Int) {
 
   claim if (old self).is_valid() and (old self).may_record(index, change) { @is_valid() }
 
+  @rounds.wake(core)
   if not @tables[core].add(index, change) { @spill_and_record(core, index, change) }
 }
 
-// Emptying a full table doesn't count as a flush, so only `flush` ever frees an object.
+// Emptying a full table doesn't count as a flush, so it never frees an object.
 fn Refcache.spill_and_record(edit self, core: Int, index: Size, change: Int) {
   @empty_table(core)
   if not @tables[core].add(index, change) { panic("an empty table has room") }
@@ -378,6 +412,13 @@ fn Refcache.empty_table(edit self, core: Int) {
       }
     }
   }
+}
+
+// With every core parked, nothing is pending, so a round needs no flush to confirm its zeros.
+fn Refcache.end_idle_round(edit self) -> List<T> {
+  round = @rounds.current
+  @rounds.end_idle_round()
+  @review(round)
 }
 
 fn Refcache.review(edit self, ended_round: Int) -> List<T> {

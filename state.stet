@@ -39,7 +39,7 @@ pub spec fn Refcache.is_pending(self, core: Int, weak: Weak<T>) -> Bool {
 
 // Whether a core has flushed in this round.
 pub spec fn Refcache.has_flushed(self, core: Int) -> Bool {
-  @rounds.last_flushed_in.get(core) == @rounds.current
+  @rounds.cores.get(core)?.last_flushed_in == @rounds.current
 }
 
 // Whether an object's shared total has been zero, undisturbed, since this round began.

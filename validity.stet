@@ -49,10 +49,10 @@ spec fn is_untouched(tables: [Pending], index: Int) -> Bool {
 // While a zero may be misleading, some core that would disturb it hasn't flushed in any later
 // round. So the next round can't end without exposing it.
 spec fn zero_is_watched(total: Total, index: Int, tables: [Pending], rounds: Rounds) -> Bool {
-  require tables.size == rounds.last_flushed_in.size
+  require tables.size == rounds.cores.size
 
   total.count != 0 or is_untouched(tables, index) or any core, table in tables {
-    table.has(index) and rounds.last_flushed_in[core] <= total.disturbed_in
+    table.has(index) and rounds.cores[core].last_flushed_in <= total.disturbed_in
   }
 }
 

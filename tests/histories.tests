@@ -6,7 +6,7 @@ import refcache { Ref, Refcache, Weak }
 import ./plain { Plain }
 
 type Few = Int where 1 <= it <= 4
-type Action = insert | acquire | release | lookup | flush | flush_all
+type Action = insert | acquire | release | lookup | flush | flush_all | park
 
 // Both numbers are taken modulo however many there are to choose from.
 data Step { action: Action, core: u8, target: u8 }
@@ -39,6 +39,7 @@ fn World.run(edit self, step: Step) {
     }
     :flush => @flush(core)
     :flush_all => @flush_all()
+    :park => @park(core)
   }
 
   for holder in @holders { expect @cache.get(holder.ref) == holder.id }
@@ -48,6 +49,14 @@ fn World.run(edit self, step: Step) {
   expect @cache.waiting_for() == @plain.waiting_for()
   expect @cache.candidates() == @plain.candidates()
   expect @cache.shared_writes == @plain.shared_writes
+  for number in 0..@cache.cores() {
+    expect @cache.is_parked(number) == @plain.parked_cores.has(number)
+  }
+
+  if @cache.waiting_for().is_empty() {
+    expect @plain.awake_cores().is_empty()
+    expect @cache.size() == Set.of(@holders.map(holder => holder.id)).size
+  }
 }
 
 fn World.insert(edit self) {
@@ -69,7 +78,9 @@ fn World.release(edit self, core: Int, at: Int) {
   Holder { id, ref } = @holders.swap_remove(at)
   @cache.release(core, ref)
   @plain.change(core, id, -1)
-  @histories[id].flushed_since_last_use = Set()
+
+  // A core that's parked has nothing to flush.
+  @histories[id].flushed_since_last_use = @plain.parked_cores
 }
 
 fn World.lookup(edit self, core: Int, id: Int) {
@@ -91,15 +102,20 @@ fn World.flush(edit self, core: Int) {
 }
 
 fn World.flush_all(edit self) {
-  var expected = List<Int>()
   for core in 0..@cache.cores() {
     for edit history in @histories { history.flushed_since_last_use.add(core) }
-    expected.append(@plain.flush(core))
   }
 
   freed = @cache.flush_all()
   @judge_freed(freed)
-  expect freed.sorted() == expected.sorted()
+  expect freed.sorted() == @plain.flush_all().sorted()
+}
+
+fn World.park(edit self, core: Int) {
+  for edit history in @histories { history.flushed_since_last_use.add(core) }
+  freed = @cache.park(core)
+  @judge_freed(freed)
+  expect freed.sorted() == @plain.park(core).sorted()
 }
 
 fn World.judge_freed(edit self, freed: [Int]) {
@@ -130,16 +146,18 @@ test "any history agrees with the plain version" (cores: Few, table_size: Few, s
 }
 
 // Generated lists are short. These are long, with few references, so that totals keep crossing
-// zero.
+// zero. Their cores park never, now and then, or in half of the steps.
 test "so does a long one that hovers around zero" (cores: Few, table_size: Few, seed: u32) {
   var world = World.new(cores, table_size), rng = random.new(seed)
+  parkings = each(0, 2, 20)
   for _ in 0..500 {
-    action: Action = match rng.below(20) {
+    action: Action = match rng.below(20 + parkings) {
       0 => :insert
       1..=2 => :lookup
       3..=11 => if rng.below(4) < world.holders.size { :release } else { :acquire }
       12 => :flush_all
-      else => :flush
+      13..=19 => :flush
+      else => :park
     }
 
     world.run(Step { action, core: u8(rng.below(cores)), target: u8(rng.below(4)) })

@@ -75,7 +75,7 @@ test "weak references can be copied, compared and used as keys" {
   cache.release(0, botany)
 }
 
-type CallOnCore = acquire | release | lookup | flush
+type CallOnCore = acquire | release | lookup | flush | park | is_parked
 
 test "naming a core that isn't there is a panic" {
   core = each(-1, 2)
@@ -89,6 +89,8 @@ test "naming a core that isn't there is a panic" {
       :release => cache.release(core, cache.acquire(0, ref))
       :lookup => if take cache.lookup(core, ref.weak()) is :found(found) { found.forget() }
       :flush => _ = cache.flush(core)
+      :park => _ = cache.park(core)
+      :is_parked => _ = cache.is_parked(core)
     }
 
     ref.forget()

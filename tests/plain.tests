@@ -10,6 +10,7 @@ pub type Plain {
   table_size: Int,
   tables: List<Map<Int, Int>>,
   flushed_cores: Set<Int> = Set(),
+  pub readonly parked_cores: Set<Int> = Set(),
   objects: Map<Int, Object> = Map(),
   pub readonly round: Int = 1,
   pub readonly shared_writes: Int = 0,
@@ -25,11 +26,16 @@ pub fn Plain.total(self, id: Int) -> Int? { @objects.get(id)?.total }
 
 pub fn Plain.candidates(self) -> Int { @objects.count((_, object) => object.is_candidate) }
 
+pub fn Plain.awake_cores(self) -> List<Int> {
+  List.filled_by(@tables.size, core => core).filter(core => not @parked_cores.has(core))
+}
+
 pub fn Plain.waiting_for(self) -> List<Int> {
-  List.filled_by(@tables.size, core => core).filter(core => not @flushed_cores.has(core))
+  @awake_cores().filter(core => not @flushed_cores.has(core))
 }
 
 pub fn Plain.change(edit self, core: Int, id: Int, change: Int) {
+  @parked_cores.retain(parked => parked != core)
   if not @tables[core].has(id) and @tables[core].size == @table_size { @publish(core) }
   @tables[core].get_or_insert(id, 0) += change
 }
@@ -43,10 +49,33 @@ pub fn Plain.lookup(edit self, core: Int, id: Int) -> Bool {
 }
 
 pub fn Plain.flush(edit self, core: Int) -> List<Int> {
+  if @parked_cores.has(core) { return [] }
+
   @publish(core)
   @flushed_cores.add(core)
-  if @flushed_cores.size < @tables.size { return [] }
+  if @waiting_for().is_empty() { @end_round() } else { [] }
+}
 
+pub fn Plain.park(edit self, core: Int) -> List<Int> {
+  if @parked_cores.has(core) { return [] }
+
+  @publish(core)
+  @flushed_cores.add(core)
+  @parked_cores.add(core)
+  if @awake_cores().is_empty() { return @end_round() + @end_round() }
+  if @waiting_for().is_empty() { @end_round() } else { [] }
+}
+
+pub fn Plain.flush_all(edit self) -> List<Int> {
+  cores = @awake_cores()
+  if cores.is_empty() { return @end_round() }
+
+  var freed = List<Int>()
+  for core in cores { freed.append(@flush(core)) }
+  freed
+}
+
+fn Plain.end_round(edit self) -> List<Int> {
   @flushed_cores = Set()
   @round += 1
   freed = @objects.filter_map((id, object) => if object.is_quiet { id } else { none })

@@ -55,9 +55,8 @@ pub unique type Refcache<T: Owned + Any> {
   claim every table in @tables { table.capacity == @tables[0].capacity }
   claim @first_generation >= 0 and @first_generation % 2 == 0
 
-  claim every pub method except [get] {
-    @cores() == old @cores() and @table_size() == (old self).table_size()
-  }
+  claim every pub method except [get] { @table_size() == (old self).table_size() }
+  claim every pub method except [get, add_core] { @cores() == old @cores() }
 
   // A Weak never comes to name another object, and what's gone stays gone.
   claim every pub method except [get] {
@@ -105,6 +104,13 @@ pub fn Refcache.new(cores: Size, table_size: Size = 64) -> Refcache<T> uses Rand
 
 // How many cores there are, including those that are parked.
 pub fn Refcache.cores(self) -> Size { @tables.size }
+
+// Adds a core, and returns its number, which is the next unused one. It starts parked.
+pub fn Refcache.add_core(edit self) -> Int {
+  @tables.push(Pending.new(@tables[0].capacity))
+  @rounds.add_core()
+  @cores() - 1
+}
 
 pub fn Refcache.is_parked(self, core: Int) -> Bool {
   require 0 <= core < @cores()

@@ -32,6 +32,9 @@ pub fn Rounds.new(cores: Size) -> Rounds {
   }
 }
 
+// Adds a core that's parked, and hasn't flushed in this round.
+pub fn Rounds.add_core(edit self) { @cores.push(Core { last_flushed_in: 0, is_parked: true }) }
+
 // Whether every core is parked.
 pub fn Rounds.is_idle(self) -> Bool { @awake_cores == 0 }
 

@@ -6,7 +6,7 @@ import refcache { Ref, Refcache, Weak }
 import ./plain { Plain }
 
 type Few = Int where 1 <= it <= 4
-type Action = insert | acquire | release | lookup | flush | flush_all | park
+type Action = insert | acquire | release | lookup | flush | flush_all | park | add_core
 
 // Both numbers are taken modulo however many there are to choose from.
 data Step { action: Action, core: u8, target: u8 }
@@ -40,6 +40,7 @@ fn World.run(edit self, step: Step) {
     :flush => @flush(core)
     :flush_all => @flush_all()
     :park => @park(core)
+    :add_core => @add_core()
   }
 
   for holder in @holders { expect @cache.get(holder.ref) == holder.id }
@@ -118,6 +119,12 @@ fn World.park(edit self, core: Int) {
   expect freed.sorted() == @plain.park(core).sorted()
 }
 
+fn World.add_core(edit self) {
+  core = @cache.add_core()
+  expect core == @plain.add_core() and @cache.cores() == core + 1
+  for edit history in @histories { history.flushed_since_last_use.add(core) }
+}
+
 fn World.judge_freed(edit self, freed: [Int]) {
   for id in freed {
     for holder in @holders { expect holder.id != id }
@@ -150,7 +157,9 @@ test "any history agrees with the plain version" (cores: Few, table_size: Few, s
 test "so does a long one that hovers around zero" (cores: Few, table_size: Few, seed: u32) {
   var world = World.new(cores, table_size), rng = random.new(seed)
   parkings = each(0, 2, 20)
-  for _ in 0..500 {
+  joins_at = each(none, some(250))
+  for turn in 0..500 {
+    if turn == joins_at { world.add_core() }
     action: Action = match rng.below(20 + parkings) {
       0 => :insert
       1..=2 => :lookup
@@ -160,7 +169,7 @@ test "so does a long one that hovers around zero" (cores: Few, table_size: Few, 
       else => :park
     }
 
-    world.run(Step { action, core: u8(rng.below(cores)), target: u8(rng.below(4)) })
+    world.run(Step { action, core: u8(rng.below(world.cache.cores())), target: u8(rng.below(4)) })
   }
 
   world.finish()

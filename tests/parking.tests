@@ -1,6 +1,8 @@
-// Cores that park and wake, as the package's users see them.
+// Cores that park, wake and join, as the package's users see them.
 
 import refcache { Refcache }
+import sim
+import tasks
 
 test "rounds go on without a parked core" {
   var cache = Refcache<Text>.new(3)
@@ -96,4 +98,33 @@ test "flushing all cores in the middle of a round leaves a parked one alone" {
   expect cache.park(3) + cache.flush(1) + cache.flush(2) == []
   expect cache.flush_all() == []
   expect cache.round() == 2 and cache.waiting_for() == [0] and cache.is_parked(3)
+}
+
+test "a core that joins starts parked, with a table like the others'" {
+  var cache = Refcache<Text>.new(1, table_size: 2)
+  expect cache.add_core() == 1
+  expect cache.cores() == 2 and cache.is_parked(1) and cache.waiting_for() == [0]
+
+  a = cache.insert("A")
+  b = cache.insert("B")
+  c = cache.insert("C")
+  cache.acquire(1, a).forget()
+  cache.acquire(1, b).forget()
+  expect cache.shared_writes == 0 and cache.waiting_for() == [0, 1]
+  cache.acquire(1, c).forget()
+  expect cache.shared_writes == 2
+
+  a.forget()
+  b.forget()
+  c.forget()
+}
+
+test "the core after the last to join isn't there" {
+  asks = each(false, true)
+  sim.allow_panics(1)
+  expect tasks.isolated(() => {
+    var cache = Refcache<Text>.new(1, table_size: 2)
+    _ = cache.add_core()
+    if asks { _ = cache.is_parked(2) } else { _ = cache.park(2) }
+  }) fails tasks.StopReport { reason: :panic, .. }
 }

@@ -20,6 +20,13 @@ pub fn Plain.new(cores: Size, table_size: Int) -> Plain {
   Plain { table_size, tables: List.filled(cores, Map<Int, Int>()) }
 }
 
+pub fn Plain.add_core(edit self) -> Int {
+  core = @tables.size
+  @tables.push(Map())
+  @parked_cores.add(core)
+  core
+}
+
 pub fn Plain.insert(edit self, id: Int) { @objects[id] = Object {} }
 
 pub fn Plain.total(self, id: Int) -> Int? { @objects.get(id)?.total }

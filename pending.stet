@@ -9,6 +9,9 @@ const fibonacci_multiplier: u64 = 0x9e37_79b9_7f4a_7c15
 
 pub data Entry { object: Int, change: Int }
 
+// What `add` did with an object's entry.
+pub type Outcome = updated | created | full
+
 const empty = Entry { object: no_object, change: 0 }
 
 pub type Pending {
@@ -51,16 +54,17 @@ pub fn Pending.new(capacity: Size) -> Pending {
 }
 
 // Adds to an object's pending change. If that needs a new entry and the table is full, it changes
-// nothing and returns false. An entry stays even if its change comes to zero (see `Total.add`).
-pub inline fn Pending.add(edit self, object: Size, change: Int) -> Bool {
-  claim result == ((old self).has(object) or (old self).size() < @capacity)
-  claim if result {
+// nothing. An entry stays even if its change comes to zero (see `Total.add`).
+pub inline fn Pending.add(edit self, object: Size, change: Int) -> Outcome {
+  claim (result is not :full) == ((old self).has(object) or (old self).size() < @capacity)
+  claim if result is not :full {
     @has(object) and @change_to(object) == (old self).change_to(object) + change
   } else {
     identical(self, old self)
   }
 
-  claim @size() == (old self).size() + Int(result and not (old self).has(object))
+  claim (result is :updated) == (old self).has(object)
+  claim @size() == (old self).size() + Int(result is :created)
   claim @is_same_apart_from(object, old self)
   claim terminates
 
@@ -78,7 +82,7 @@ pub inline fn Pending.add(edit self, object: Size, change: Int) -> Bool {
     edit bucket = @buckets[at]
     if bucket.object == object {
       bucket.change += change
-      return true
+      return :updated
     }
 
     if bucket.object == no_object { break }
@@ -86,11 +90,11 @@ pub inline fn Pending.add(edit self, object: Size, change: Int) -> Bool {
     at = (at + 1) & (@buckets.size - 1)
   }
 
-  if @used_buckets.size == @capacity { return false }
+  if @used_buckets.size == @capacity { return :full }
   @buckets[at] = Entry { object, change }
   @ages = proof_only(@ages.with_item_at(at, @used_buckets.size))
   @used_buckets.push(at)
-  true
+  :created
 }
 
 // Removes and returns the newest entry. No older entry probed past it, so those can still be found.

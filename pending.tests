@@ -1,15 +1,15 @@
 test "changes to one object add up, and stay even if they cancel out" {
   var table = Pending.new(1)
-  expect table.add(7, 1) and table.add(7, -1)
+  expect table.add(7, 1) == :created and table.add(7, -1) == :updated
   expect table.pop() == Entry { object: 7, change: 0 }
   expect table.pop() is none
 }
 
 test "a full table refuses only a new object" {
   var table = Pending.new(2)
-  expect table.add(0, 1) and table.add(1, 1)
-  expect not table.add(2, 1)
-  expect table.add(0, 1)
+  expect table.add(0, 1) == :created and table.add(1, 1) == :created
+  expect table.add(2, 1) == :full
+  expect table.add(0, 1) == :updated
 }
 
 test "objects that share the last bucket wrap around, and all fit" {
@@ -21,7 +21,7 @@ test "objects that share the last bucket wrap around, and all fit" {
   }
 
   for _ in 0..3 {
-    for object in colliding[..4] { expect table.add(object, 1) }
+    for object in colliding[..4] { expect table.add(object, 1) != :full }
   }
 
   for object in reverse colliding[..4] { expect table.pop() == Entry { object, change: 3 } }
@@ -36,11 +36,11 @@ test "it agrees with a plain list" (capacity: Capacity, steps: List<Step>) {
   for step in steps {
     match step {
       :add(object, change) => if model.find_where(entry => entry.object == object) is some(at) {
-        expect table.add(object, change)
+        expect table.add(object, change) == :updated
         model[at].change += change
       } else {
         has_room = model.size < capacity
-        expect table.add(object, change) == has_room
+        expect table.add(object, change) == if has_room { :created } else { :full }
         if has_room { model.push(Entry { object, change }) }
       }
       :pop => expect table.pop() == model.pop()

@@ -6,7 +6,7 @@
 // multithreaded applications" (Clements, Kaashoek and Zeldovich, 2013).
 //
 // A core that goes idle can park. Its table is then empty, so no round has to wait for it, and it
-// wakes before it notes another change.
+// wakes as it notes its next change.
 
 pub module
 
@@ -390,14 +390,18 @@ inline fn Refcache.record(edit self, core: Int, index: Size, change: Int) {
 
   claim if (old self).is_valid() and (old self).may_record(index, change) { @is_valid() }
 
-  @rounds.wake(core)
-  if not @tables[core].add(index, change) { @spill_and_record(core, index, change) }
+  // A parked core's table is empty, so the usual call, which updates an entry, needn't ask.
+  match @tables[core].add(index, change) {
+    :updated => {}
+    :created => @rounds.wake(core)
+    :full => @spill_and_record(core, index, change)
+  }
 }
 
 // Emptying a full table doesn't count as a flush, so it never frees an object.
 fn Refcache.spill_and_record(edit self, core: Int, index: Size, change: Int) {
   @empty_table(core)
-  if not @tables[core].add(index, change) { panic("an empty table has room") }
+  if @tables[core].add(index, change) is :full { panic("an empty table has room") }
 }
 
 fn Refcache.empty_table(edit self, core: Int) {

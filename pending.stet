@@ -138,6 +138,10 @@ proof fn wraps_around(at: Int, bits: Int) {
 // How many objects have an entry.
 pub spec fn Pending.size(self) -> Int { @used_buckets.size }
 
+pub spec fn Pending.is_empty(self) -> Bool {
+  @size() == 0 and every object: Size { not @has(object) }
+}
+
 pub spec fn Pending.has(self, object: Int) -> Bool {
   any bucket in @buckets { bucket.object == object }
 }

@@ -66,10 +66,23 @@ pub fn Program.flush(edit self, core: Int) { @freed.append(@cache.flush(core)) }
 
 pub fn Program.flush_all(edit self) { @freed.append(@cache.flush_all()) }
 
+pub fn Program.park(edit self, core: Int) {
+  freed = @cache.park(core)
+  prove every ref in @held { @cache.references(ref.weak()) >= 1 }
+  prove every ref in @held {
+    @cache.object(ref.weak()) is some(number) and @cache.count_of(number) >= 1
+  }
+
+  @freed.append(freed)
+}
+
+pub fn Program.add_core(edit self) { _ = @cache.add_core() }
+
 // An edit through a Ref changes that object, and no other object, count or review.
 pub fn overwrite(edit cache: Refcache<Int>, ref: Ref<Int>, value: Int) {
   claim if (old cache).is_valid() { cache.is_valid() }
   claim cache.is_between_flushes(old cache) and cache.keeps_deadlines(old cache)
+  claim cache.cores() == old cache.cores() and cache.has_same_parked_cores(old cache)
   claim every weak: Weak<Int> {
     cache.references(weak) == (old cache).references(weak)
       and cache.object(weak)
@@ -86,15 +99,24 @@ pub type Call =
   | lookup(Int, Int)
   | flush(Int)
   | flush_all
+  | park(Int)
+  | add_core
 
 pub fn Program.make(edit self, call: Call) {
-  claim old @cache.round() <= @cache.round() <= old @cache.round() + 1
+  spec parks_last_core = call is :park(parking) and (old @cache).is_only_awake(parking)
+  claim if parks_last_core {
+    @cache.round() == old @cache.round() + 2
+  } else {
+    old @cache.round() <= @cache.round() <= old @cache.round() + 1
+  }
+
   claim if call is :flush_all { @cache.round() == old @cache.round() + 1 }
   claim (old @weaks).is_prefix_of(@weaks)
 
-  // Only a quiet object is freed, and one only becomes quiet as a round ends.
+  // Only a quiet object is freed, and one only becomes quiet as a round ends. The last core to park
+  // ends two rounds, so that one call can do both.
   claim every weak in old @weaks {
-    if (old @cache).has(weak) and not (old @cache).is_quiet(weak) {
+    if (old @cache).has(weak) and not (old @cache).is_quiet(weak) and not parks_last_core {
       @cache.has(weak) and (@cache.round() > old @cache.round() or not @cache.is_quiet(weak))
     }
   }
@@ -113,6 +135,8 @@ pub fn Program.make(edit self, call: Call) {
     :lookup(core, number) => _ = @lookup(core, number)
     :flush(core) => @flush(core)
     :flush_all => @flush_all()
+    :park(core) => @park(core)
+    :add_core => @add_core()
   }
 }
 
@@ -163,7 +187,7 @@ pub fn is_freed_in_three_rounds(edit program: Program, number: Size, calls: [Cal
 }
 
 // Rule 5. Cores that start with empty tables, and take and drop references to no more objects than
-// a table has room for, change nothing that they share.
+// a table has room for, change nothing that they share, except that a parked one wakes.
 pub fn writes_nothing_shared(
   edit cache: Refcache<Int>,
   edit held: List<Ref<Int>>,
@@ -173,15 +197,21 @@ pub fn writes_nothing_shared(
   spec is_few = few.size <= (old cache).table_size()
     and (every ref in old held { few.has(ref.weak()) })
     and every core in 0..old cache.cores() { (old cache).room(core) == (old cache).table_size() }
-  claim if is_few { cache.has_same_shared_state(old cache) }
+  claim if is_few { cache.has_only_woken_cores(old cache) }
 
   for call in calls {
+    invariant if is_few { cache.has_only_woken_cores(old cache) }
     invariant if is_few {
-      cache.has_same_shared_state(old cache)
-        and (every ref in held { few.has(ref.weak()) })
-        and every core in 0..cache.cores() {
-          cache.room(core) >= few.count(weak => not cache.is_pending(core, weak))
-        }
+      (every ref in held { few.has(ref.weak()) }) and every core in 0..cache.cores() {
+        cache.room(core) >= few.count(weak => not cache.is_pending(core, weak))
+      }
+    }
+
+    spec before = cache
+    prove if is_few {
+      every core in 0..cache.cores() {
+        every weak in few { cache.has_room_for(core, weak) }
+      }
     }
 
     match call {
@@ -189,5 +219,32 @@ pub fn writes_nothing_shared(
       :release(core, at) => cache.release(core, held.remove(at))
       else => {}
     }
+
+    prove every core in 0..cache.cores() {
+      if is_few {
+        cache.room(core) >= few.count(weak => not cache.is_pending(core, weak))
+      }
+    } by {
+      leaves_fewer_to_note(before, cache, core, few)
+    }
+  }
+}
+
+// A core that gains an entry for one of a few objects has one fewer of them to find room for.
+proof fn leaves_fewer_to_note(
+  before: Refcache<Int>,
+  after: Refcache<Int>,
+  core: Int,
+  few: [Weak<Int>],
+) {
+  spec gains_one = any weak in few {
+    after.is_pending(core, weak) and not before.is_pending(core, weak)
+  }
+
+  claim if every weak in few {
+    after.is_pending(core, weak) or not before.is_pending(core, weak)
+  } {
+    few.count(weak => not after.is_pending(core, weak)) + Int(gains_one)
+      <= few.count(weak => not before.is_pending(core, weak))
   }
 }

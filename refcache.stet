@@ -55,8 +55,18 @@ pub unique type Refcache<T: Owned + Any> {
   claim every table in @tables { table.capacity == @tables[0].capacity }
   claim @first_generation >= 0 and @first_generation % 2 == 0
 
+  // A parked core has nothing pending.
+  claim every core, table in @tables {
+    if @rounds.cores[core].is_parked { table.is_empty() }
+  }
+
   claim every pub method except [get] { @table_size() == (old self).table_size() }
   claim every pub method except [get, add_core] { @cores() == old @cores() }
+
+  // A core parks only when it's told to, and wakes only when it takes or drops a reference.
+  claim every pub method except [get, acquire, release, lookup, park] {
+    @has_same_parked_cores(old self)
+  }
 
   // A Weak never comes to name another object, and what's gone stays gone.
   claim every pub method except [get] {
@@ -69,10 +79,12 @@ pub unique type Refcache<T: Owned + Any> {
   }
 
   // No object is lost, or handed back twice.
-  claim every pub method except [get, insert, flush, flush_all] { @has_handed_back([], old self) }
+  claim every pub method except [get, insert, flush, flush_all, park] {
+    @has_handed_back([], old self)
+  }
 
   // Only a flush frees an object or moves the round on, and any other call can only disturb a zero.
-  claim every pub method except [get, flush, flush_all] {
+  claim every pub method except [get, flush, flush_all, park] {
     if (old self).is_valid() { @is_between_flushes(old self) }
   }
 
@@ -87,7 +99,7 @@ pub fn Ref.forget(take self) { Ref { .. } = take self }
 pub fn Refcache.new(cores: Size, table_size: Size = 64) -> Refcache<T> uses Random.bytes {
   require cores >= 1, table_size >= 1
   claim result.is_valid() and result.cores() == cores and result.table_size() == table_size
-  claim every core in 0..cores { result.room(core) == table_size }
+  claim every core in 0..cores { result.room(core) == table_size and result.waits_for(core) }
   claim every weak: Weak<T> { not result.has(weak) }
   claim every value: T { result.count_of(value) == 0 }
 
@@ -107,6 +119,11 @@ pub fn Refcache.cores(self) -> Size { @tables.size }
 
 // Adds a core, and returns its number, which is the next unused one. It starts parked.
 pub fn Refcache.add_core(edit self) -> Int {
+  claim result == old @cores() and @cores() == result + 1
+  claim @is_parked(result) and not @has_flushed(result) and @room(result) == @table_size()
+  claim identical(@tables[..result], old @tables) and @has_same_totals(old self)
+  claim if (old self).is_valid() { @is_valid() and @has_same_references(old self) }
+
   @tables.push(Pending.new(@tables[0].capacity))
   @rounds.add_core()
   @cores() - 1
@@ -123,7 +140,13 @@ pub fn Refcache.round(self) -> Int { @rounds.current }
 
 // The cores that the current round still waits for, in ascending order. It's empty only when every
 // core is parked.
-pub fn Refcache.waiting_for(self) -> List<Int> { @rounds.waiting_for() }
+pub fn Refcache.waiting_for(self) -> List<Int> {
+  claim every core: Int { result.has(core) == @waits_for(core) }
+  claim every at in 1..result.size { result[at - 1] < result[at] }
+  claim result.is_empty() == @is_idle()
+
+  @rounds.waiting_for()
+}
 
 // How many objects haven't been freed, including those under review.
 pub fn Refcache.size(self) -> Size {
@@ -138,6 +161,7 @@ pub fn Refcache.candidates(self) -> Size { @review_queue.size }
 // Stores an object, and returns the first reference to it.
 pub fn Refcache.insert(edit self, take value: T) -> Ref<T> {
   claim identical(@tables, old @tables) and @shared_writes == old @shared_writes
+  claim identical(@rounds, old @rounds)
   claim identical(@object(result.weak()), some(value)) and not (old self).has_expired(result.weak())
   claim every other: T {
     @count_of(other) == (old self).count_of(other) + Int(identical(other, value))
@@ -170,7 +194,7 @@ pub fn Refcache.get(self, ref: Ref<T>) -> edit T {
 // Takes another reference to an object, on this core, and wakes the core if it's parked.
 pub inline fn Refcache.acquire(edit self, core: Int, ref: Ref<T>) -> Ref<T> {
   require 0 <= core < @cores()
-  claim @leaves_other_tables(core, old self)
+  claim @leaves_other_tables(core, old self) and @has_woken(core, old self)
   claim result.weak() == ref.weak()
   claim if (old self).is_valid() and (old self).references(ref.weak()) >= 1 {
     @is_valid() and every weak: Weak<T> {
@@ -179,7 +203,7 @@ pub inline fn Refcache.acquire(edit self, core: Int, ref: Ref<T>) -> Ref<T> {
   }
 
   claim if (old self).has_room_for(core, ref.weak()) {
-    @has_same_shared_state(old self) and @has_only_noted(core, ref.index, old self)
+    @has_same_totals(old self) and @has_only_noted(core, ref.index, old self)
   }
 
   @check_owner(ref)
@@ -191,7 +215,7 @@ pub inline fn Refcache.acquire(edit self, core: Int, ref: Ref<T>) -> Ref<T> {
 // took it.
 pub inline fn Refcache.release(edit self, core: Int, take ref: Ref<T>) {
   require 0 <= core < @cores()
-  claim @leaves_other_tables(core, old self)
+  claim @leaves_other_tables(core, old self) and @has_woken(core, old self)
   claim if (old self).is_valid() and (old self).references(ref.weak()) >= 1 {
     @is_valid() and every weak: Weak<T> {
       @references(weak) == (old self).references(weak) - Int(weak == ref.weak())
@@ -199,7 +223,7 @@ pub inline fn Refcache.release(edit self, core: Int, take ref: Ref<T>) {
   }
 
   claim if (old self).has_room_for(core, ref.weak()) {
-    @has_same_shared_state(old self) and @has_only_noted(core, ref.index, old self)
+    @has_same_totals(old self) and @has_only_noted(core, ref.index, old self)
   }
 
   @check_owner(ref)
@@ -213,7 +237,7 @@ pub inline fn Refcache.release(edit self, core: Int, take ref: Ref<T>) {
 pub inline fn Refcache.lookup(edit self, core: Int, weak: Weak<T>) -> Lookup<T> {
   require 0 <= core < @cores()
   claim @leaves_other_tables(core, old self)
-  claim if result is :gone { identical(self, old self) }
+  claim if result is :gone { identical(self, old self) } else { @has_woken(core, old self) }
   claim not @is_quiet(weak)
   claim if result is :found(ref) { ref.weak() == weak and @has(weak) } else { not @has(weak) }
   claim if (old self).is_valid() {
@@ -223,12 +247,12 @@ pub inline fn Refcache.lookup(edit self, core: Int, weak: Weak<T>) -> Lookup<T> 
     }
   }
 
-  // It writes to nothing that's shared unless the object is quiet, which it then isn't.
+  // It writes to no total unless the object is quiet, which it then isn't.
   claim if (old self).is_valid() and (old self).has_room_for(core, weak) {
     if (old self).is_quiet(weak) {
       @shared_writes == old @shared_writes + 1
     } else {
-      @has_same_shared_state(old self)
+      @has_same_totals(old self)
     }
   }
 
@@ -266,24 +290,15 @@ pub fn Refcache.flush(edit self, core: Int) -> List<T> {
   claim @leaves_other_tables(core, old self)
   claim @has_nothing_pending(core)
 
-  // The round ends with the last core to flush in it.
-  spec ends_round = every other in 0..old @cores() {
-    other == core or (old self).has_flushed(other)
+  // The round ends with the last awake core to flush in it.
+  claim @round() == old @round() + Int((old self).waits_only_for(core))
+  claim if (old self).is_parked(core) {
+    identical(self, old self) and result.is_empty()
+  } else {
+    @has_counted_flush(core, old self)
   }
 
-  claim @round() == old @round() + Int(ends_round)
-  claim every other in 0..@cores() {
-    @has_flushed(other) == (not ends_round and (other == core or (old self).has_flushed(other)))
-  }
-
-  // That frees just the objects that were quiet all through it, and starts the wait of other zeros.
-  claim if (old self).is_valid() {
-    every weak: Weak<T> {
-      is_still_quiet = (old self).is_quiet(weak) and not (old self).is_pending(core, weak)
-      @has(weak) == ((old self).has(weak) and not (ends_round and is_still_quiet))
-        and @is_quiet(weak) == if ends_round { @shared_total(weak) == 0 } else { is_still_quiet }
-    }
-  }
+  claim if (old self).is_valid() { @has_reviewed_once(core, old self) }
 
   if @is_parked(core) { return [] }
 
@@ -298,6 +313,30 @@ pub fn Refcache.flush(edit self, core: Int) -> List<T> {
 // The last core to park ends two rounds, and is handed every object that nobody holds.
 pub fn Refcache.park(edit self, core: Int) -> List<T> {
   require 0 <= core < @cores()
+  claim if (old self).is_valid() { @is_valid() and @has_same_references(old self) }
+  claim @has_handed_back(result, old self) and @accounts_for(result, old self)
+  claim terminates
+  claim @leaves_other_tables(core, old self)
+  claim @has_nothing_pending(core)
+  claim every other in 0..@cores() {
+    @is_parked(other) == (other == core or (old self).is_parked(other))
+  }
+
+  spec is_last = (old self).is_only_awake(core)
+  claim @round() == old @round() + if is_last { 2 } else { Int((old self).waits_only_for(core)) }
+  claim if (old self).is_parked(core) {
+    identical(self, old self) and result.is_empty()
+  } else {
+    @has_counted_flush(core, old self)
+  }
+
+  claim if (old self).is_valid() {
+    if is_last {
+      every weak: Weak<T> { @has(weak) == ((old self).references(weak) >= 1) }
+    } else {
+      @has_reviewed_once(core, old self)
+    }
+  }
 
   if @is_parked(core) { return [] }
 
@@ -326,11 +365,12 @@ pub fn Refcache.flush_all(edit self) -> List<T> {
   for core in 0..@cores() {
     invariant @has_handed_back(freed, old self)
     invariant @cores() == old @cores() and @table_size() == (old self).table_size()
+    invariant @has_same_parked_cores(old self)
     invariant every other in 0..core { @has_nothing_pending(other) }
     invariant if @round() == old @round() {
-      every other in 0..core { @has_flushed(other) }
+      every other in 0..core { not @waits_for(other) }
     } else {
-      core > 0 and @round() == old @round() + 1 and not @has_flushed(0)
+      @round() == old @round() + 1 and any other in 0..core { @waits_for(other) }
     }
 
     invariant if (old self).is_valid() {
@@ -372,7 +412,7 @@ fn Refcache.check_owner(self, ref: Ref<T>) {
 }
 
 inline fn Refcache.record(edit self, core: Int, index: Size, change: Int) {
-  claim @leaves_other_tables(core, old self)
+  claim @leaves_other_tables(core, old self) and @has_woken(core, old self)
   claim @has_same_objects(old self) and @has_handed_back([], old self)
   claim every other in 0..@slots.size {
     @true_count(other) == (old self).true_count(other) + if other == index { change } else { 0 }
@@ -385,7 +425,7 @@ inline fn Refcache.record(edit self, core: Int, index: Size, change: Int) {
   }
 
   claim if (old self).room(core) > 0 or (old @tables)[core].has(index) {
-    @has_same_shared_state(old self) and @has_only_noted(core, index, old self)
+    @has_same_totals(old self) and @has_only_noted(core, index, old self)
   }
 
   claim if (old self).is_valid() and (old self).may_record(index, change) { @is_valid() }
@@ -400,6 +440,8 @@ inline fn Refcache.record(edit self, core: Int, index: Size, change: Int) {
 
 // Emptying a full table doesn't count as a flush, so it never frees an object.
 fn Refcache.spill_and_record(edit self, core: Int, index: Size, change: Int) {
+  proved require 0 <= core < @cores() and not @is_parked(core)
+
   @empty_table(core)
   if @tables[core].add(index, change) is :full { panic("an empty table has room") }
 }
@@ -426,6 +468,19 @@ fn Refcache.empty_table(edit self, core: Int) {
 
 // With every core parked, nothing is pending, so a round needs no flush to confirm its zeros.
 fn Refcache.end_idle_round(edit self) -> List<T> {
+  require @rounds.is_idle()
+  claim @round() == old @round() + 1 and @rounds.cores == old @rounds.cores
+  claim @has_handed_back(result, old self) and @accounts_for(result, old self)
+  claim if (old self).is_valid() {
+    @is_valid()
+      and @has_same_references(old self)
+      and @keeps_objects(old self)
+      and every weak: Weak<T> {
+        @has(weak) == ((old self).has(weak) and not (old self).is_quiet(weak))
+          and @is_quiet(weak) == (@shared_total(weak) == 0)
+      }
+  }
+
   round = @rounds.current
   @rounds.end_idle_round()
   @review(round)

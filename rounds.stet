@@ -23,6 +23,7 @@ pub fn Core.holds_up(self, round: Int) -> Bool { not @is_parked and @last_flushe
 pub fn Rounds.new(cores: Size) -> Rounds {
   require cores >= 1
   claim result.current == 1 and result.cores.size == cores
+  claim every core in result.cores { core.holds_up(1) }
 
   Rounds {
     current: 1,
@@ -36,12 +37,31 @@ pub fn Rounds.new(cores: Size) -> Rounds {
 pub fn Rounds.add_core(edit self) { @cores.push(Core { last_flushed_in: 0, is_parked: true }) }
 
 // Whether every core is parked.
-pub fn Rounds.is_idle(self) -> Bool { @awake_cores == 0 }
+pub fn Rounds.is_idle(self) -> Bool {
+  claim result == every core in @cores { core.is_parked }
+
+  @awake_cores == 0
+}
 
 // Returns the cores that this round still waits for, in ascending order.
 pub fn Rounds.waiting_for(self) -> List<Int> {
+  claim every number: Int {
+    result.has(number) == (@cores.get(number) is some(core) and core.holds_up(@current))
+  }
+
+  claim every at in 1..result.size { result[at - 1] < result[at] }
+  claim result.is_empty() == @is_idle()
+
   var waiting = List<Int>()
   for number, core in @cores {
+    invariant every other: Int {
+      waiting.has(other) == (0 <= other < number and @cores[other].holds_up(@current))
+    }
+
+    invariant every other in waiting { other < number }
+    invariant every at in 1..waiting.size { waiting[at - 1] < waiting[at] }
+    invariant waiting.size == @cores[..number].count(other => other.holds_up(@current))
+
     if core.holds_up(@current) { waiting.push(number) }
   }
 
@@ -70,6 +90,8 @@ pub fn Rounds.record_flush(edit self, core: Int) -> Bool {
 // Parks a core that has just flushed. If that ended a round, the new one stops waiting for it.
 pub fn Rounds.park(edit self, core: Int) {
   require 0 <= core < @cores.size, not @cores[core].is_parked
+  proved require @cores[core].last_flushed_in == @current
+    or every other in @cores { other.last_flushed_in < @current }
 
   if @cores[core].holds_up(@current) { @cores_to_flush -= 1 }
   @cores[core].is_parked = true

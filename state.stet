@@ -37,9 +37,29 @@ pub spec fn Refcache.is_pending(self, core: Int, weak: Weak<T>) -> Bool {
   0 <= core < @tables.size and @has(weak) and @tables[core].has(weak.index)
 }
 
-// Whether a core has flushed in this round.
+// Whether a core has flushed in this round, as it does when it parks.
 pub spec fn Refcache.has_flushed(self, core: Int) -> Bool {
   @rounds.cores.get(core)?.last_flushed_in == @rounds.current
+}
+
+// Whether a core is awake, and hasn't flushed in this round.
+pub spec fn Refcache.waits_for(self, core: Int) -> Bool {
+  0 <= core < @cores() and not @is_parked(core) and not @has_flushed(core)
+}
+
+// Whether the round waits for this core and no other.
+pub spec fn Refcache.waits_only_for(self, core: Int) -> Bool {
+  @waits_for(core) and every other in 0..@cores() { other == core or not @waits_for(other) }
+}
+
+// Whether this core is awake, and every other is parked.
+pub spec fn Refcache.is_only_awake(self, core: Int) -> Bool {
+  0 <= core < @cores() and every other in 0..@cores() { @is_parked(other) == (other != core) }
+}
+
+// Whether every core is parked.
+pub spec fn Refcache.is_idle(self) -> Bool {
+  every core in 0..@cores() { @is_parked(core) }
 }
 
 // Whether an object's shared total has been zero, undisturbed, since this round began.
@@ -109,8 +129,49 @@ pub spec fn Refcache.has_same_references(self, before: Refcache<T>) -> Bool {
 
 // Whether, since `before`, no core has flushed and no object has been freed or become quiet.
 pub spec fn Refcache.is_between_flushes(self, before: Refcache<T>) -> Bool {
-  identical(@rounds, before.rounds) and every weak: Weak<T> {
+  @has_same_flushes(before) and every weak: Weak<T> {
     (@has(weak) or not before.has(weak)) and @is_no_quieter(weak, before)
+  }
+}
+
+// Whether it's still the same round, and the same cores have flushed in it.
+pub spec fn Refcache.has_same_flushes(self, before: Refcache<T>) -> Bool {
+  @round() == before.round()
+    and every core in 0..@cores() { @has_flushed(core) == before.has_flushed(core) }
+}
+
+// Whether none of the cores of `before` has parked or woken.
+pub spec fn Refcache.has_same_parked_cores(self, before: Refcache<T>) -> Bool {
+  @cores() >= before.cores()
+    and every core in 0..before.cores() { @is_parked(core) == before.is_parked(core) }
+}
+
+// Whether this core is awake, and that's all that the round has been told since `before`.
+pub spec fn Refcache.has_woken(self, core: Int, before: Refcache<T>) -> Bool {
+  0 <= core < @cores() == before.cores()
+    and @has_same_flushes(before)
+    and (before.is_parked(core) or identical(@rounds, before.rounds))
+    and every other in 0..@cores() {
+      @is_parked(other) == (other != core and before.is_parked(other))
+    }
+}
+
+// Whether this core's flush has been counted in the round of `before`, which may have ended it.
+pub spec fn Refcache.has_counted_flush(self, core: Int, before: Refcache<T>) -> Bool {
+  every other in 0..@cores() {
+    @has_flushed(other)
+      == (not before.waits_only_for(core) and (other == core or before.has_flushed(other)))
+  }
+}
+
+// Whether the reviews are as one flush of this core leaves them. A flush that ends a round frees
+// just the objects that were quiet all through it, and starts the wait of other zeros.
+pub spec fn Refcache.has_reviewed_once(self, core: Int, before: Refcache<T>) -> Bool {
+  ends_round = before.waits_only_for(core)
+  every weak: Weak<T> {
+    is_still_quiet = before.is_quiet(weak) and not before.is_pending(core, weak)
+    @has(weak) == (before.has(weak) and not (ends_round and is_still_quiet))
+      and @is_quiet(weak) == if ends_round { @shared_total(weak) == 0 } else { is_still_quiet }
   }
 }
 
@@ -143,8 +204,21 @@ pub spec fn Refcache.keeps_deadlines(self, before: Refcache<T>) -> Bool {
 
 // Whether everything but the cores' private tables is as it was.
 pub spec fn Refcache.has_same_shared_state(self, before: Refcache<T>) -> Bool {
+  identical(@rounds, before.rounds) and @has_same_totals(before)
+}
+
+// Whether everything but the cores' private tables is as it was, except that some cores have woken.
+pub spec fn Refcache.has_only_woken_cores(self, before: Refcache<T>) -> Bool {
+  @cores() == before.cores()
+    and @has_same_totals(before)
+    and @has_same_flushes(before)
+    and (every core in 0..@cores() { before.is_parked(core) or not @is_parked(core) })
+    and if @has_same_parked_cores(before) { identical(@rounds, before.rounds) }
+}
+
+// Whether the objects, their totals and reviews, and the count of shared writes are as they were.
+pub spec fn Refcache.has_same_totals(self, before: Refcache<T>) -> Bool {
   identical(@slots, before.slots)
-    and identical(@rounds, before.rounds)
     and @vacant == before.vacant
     and @review_queue == before.review_queue
     and @shared_writes == before.shared_writes

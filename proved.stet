@@ -31,6 +31,15 @@ pub type Program {
     @freed.count_of(number) + @cache.count_of(number) == Int(0 <= number < @weaks.size)
   }
 
+  // Rule 7. While every core is parked, each object that's left is held.
+  claim if @cache.is_idle() {
+    every weak: Weak<Int> {
+      if @cache.has(weak) {
+        any ref in @held { ref.weak() == weak }
+      }
+    }
+  }
+
   claim every method {
     @cache.keeps_objects(old @cache) and @cache.keeps_deadlines(old @cache)
   }
@@ -62,18 +71,30 @@ pub fn Program.lookup(edit self, core: Int, number: Int) -> Int? {
   found
 }
 
-pub fn Program.flush(edit self, core: Int) { @freed.append(@cache.flush(core)) }
+pub fn Program.flush(edit self, core: Int) {
+  @freed.append(@cache.flush(core))
+  proof has_held_objects(@cache, @held)
+}
 
-pub fn Program.flush_all(edit self) { @freed.append(@cache.flush_all()) }
+pub fn Program.flush_all(edit self) {
+  @freed.append(@cache.flush_all())
+  proof has_held_objects(@cache, @held)
+}
 
 pub fn Program.park(edit self, core: Int) {
-  freed = @cache.park(core)
-  prove every ref in @held { @cache.references(ref.weak()) >= 1 }
-  prove every ref in @held {
-    @cache.object(ref.weak()) is some(number) and @cache.count_of(number) >= 1
+  @freed.append(@cache.park(core))
+  proof has_held_objects(@cache, @held)
+}
+
+// An object whose references are counted is still in the counter, so it can't be among the freed.
+proof fn has_held_objects(cache: Refcache<Int>, held: [Ref<Int>]) {
+  require every weak: Weak<Int> {
+    cache.references(weak) == held.count(ref => ref.weak() == weak)
   }
 
-  @freed.append(freed)
+  claim every ref in held {
+    cache.object(ref.weak()) is some(number) and cache.count_of(number) >= 1
+  }
 }
 
 pub fn Program.add_core(edit self) { _ = @cache.add_core() }

@@ -78,6 +78,11 @@ pub unique type Refcache<T: Owned + Any> {
     if (old self).is_valid() { @keeps_deadlines(old self) }
   }
 
+  // While every core is parked, no object is left waiting to be freed.
+  claim every pub method except [get] {
+    if (old self).is_valid() and (old self).keeps_only_held_if_idle() { @keeps_only_held_if_idle() }
+  }
+
   // No object is lost, or handed back twice.
   claim every pub method except [get, insert, flush, flush_all, park] {
     @has_handed_back([], old self)

@@ -62,6 +62,11 @@ pub spec fn Refcache.is_idle(self) -> Bool {
   every core in 0..@cores() { @is_parked(core) }
 }
 
+// Whether some core is awake, or else every object that's left has a reference.
+pub spec fn Refcache.keeps_only_held_if_idle(self) -> Bool {
+  not @is_idle() or every weak: Weak<T> { @references(weak) >= 1 or not @has(weak) }
+}
+
 // Whether an object's shared total has been zero, undisturbed, since this round began.
 pub spec fn Refcache.is_quiet(self, weak: Weak<T>) -> Bool {
   @has(weak)

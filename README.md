@@ -40,14 +40,17 @@ and run it with `stet build demo/main.stet -o tmp/demo && tmp/demo`.
 | `acquire(core, ref)`, `release(core, ref)` | Takes another reference, or drops one. |
 | `ref.weak()` | Returns a `Weak`, which can be copied and doesn't keep the object alive. |
 | `lookup(core, weak)` | Returns `:found(ref)` or `:gone`. |
-| `flush(core)`, `flush_all()` | Flushes one core or all of them, and returns the objects that this freed. |
+| `flush(core)`, `flush_all()` | Flushes one core, or each awake one in order, and returns the objects that this freed. |
+| `park(core)` | Flushes a core and stops rounds from waiting for it. Returns the objects that this freed. |
+| `add_core()` | Adds a core, which starts parked, and returns its number. |
+| `is_parked(core)`, `waiting_for()` | Say whether a core is parked, and which cores this round still waits for, in ascending order. |
 | `ref.forget()` | Gives a reference up, so that its object is never freed. |
 | `close()` | Ends the counter, and returns the objects that are left. |
 | `has(weak)`, `shared_total(weak)`, `size()`, `candidates()`, `round()`, `cores()`, `shared_writes` | Let you watch, and disturb nothing. |
 
 ## How it behaves
-- **A round ends when every core has flushed in it,** in any order. Flush idle cores too: while one
-  core doesn't flush, nothing is freed.
+- **A round ends when every awake core has flushed in it,** in any order. Park a core that goes
+  idle: while an awake one doesn't flush, nothing is freed. `waiting_for()` says which it is.
 - **An object is freed at the end of the first whole round** in which its total stayed at zero, with
   no lookup and no flushed change, even changes that cancel out. After its last release, that takes
   at most three calls of `flush_all`.
@@ -71,6 +74,57 @@ and run it with `stet build demo/main.stet -o tmp/demo && tmp/demo`.
 - **The cores are simulated.** A counter is one value, and starts no threads. Real threads can
   share one behind a lock, as in tests/threads.tests, but then they take turns.
 
+## Parking, waking and joining
+```stet
+import campus/refcache { Refcache }
+
+fn show(courses: Refcache<Text>, event: Str) {
+  Console.print("{event}: round {courses.round()} waits for {courses.waiting_for()}")
+}
+
+fn main() {
+  var courses = Refcache<Text>.new(cores: 1)
+  catalog_ref = courses.insert("Algebra")
+  worker = courses.add_core()  // It starts parked.
+  show(courses, "core {worker} joins")
+
+  worker_ref = courses.acquire(worker, catalog_ref)
+  show(courses, "it wakes")
+
+  // Parking is a flush, so it may hand objects back. The worker's reference stays good.
+  for name in courses.park(worker) { Console.print("freed {name}") }
+  show(courses, "it parks")
+
+  courses.release(0, catalog_ref)
+  for name in courses.park(0) { Console.print("freed {name}") }
+  show(courses, "core 0 parks too")
+
+  courses.release(worker, worker_ref)
+  show(courses, "the worker wakes")
+  for name in courses.park(worker) { Console.print("freed {name}") }
+}
+```
+That's demo/extra_worker.stet, which `stet run demo/extra_worker.stet` runs. It prints:
+```text
+core 1 joins: round 1 waits for [0]
+it wakes: round 1 waits for [0, 1]
+it parks: round 1 waits for [0]
+core 0 parks too: round 3 waits for []
+the worker wakes: round 3 waits for [1]
+freed Algebra
+```
+
+- **Parking counts as the core's flush in this round,** and no round waits for it while it stays
+  parked. Any core may release the references that it took. Parking or flushing it again does
+  nothing. A new counter's cores are all awake.
+- **A core wakes by itself** when it acquires, releases or makes a lookup that finds its object. The
+  round then waits for it, unless it has already flushed or parked in this round. Waking frees
+  nothing, and isn't counted in `shared_writes`. So a worker that only wakes to drop a reference has
+  to park again.
+- **The last core to park ends two rounds,** and is handed every object that nobody holds.
+- **`flush_all` wakes no core,** and ends exactly one round, even when every core is parked.
+- **A core that joins** has the same table size as the others, and `cores()` counts it from then on.
+
 ## Speed
 test/enrollment_week.stet makes 25.6 million lookups and releases on 64 cores, each of which flushes
 after 4,000. These times are from one thread of a shared machine, and include the flushes.
@@ -81,30 +135,42 @@ after 4,000. These times are from one thread of a shared machine, and include th
 | 64 | about 4 ns | 1 in 72 calls |
 | 100,000, evenly, so that tables always overflow | about 16 ns | nearly every call |
 
+Parked cores don't slow an awake core's calls or its flush: test/many_parked_cores.stet runs a
+million rounds in the same time with 10,000 of them as with none. `flush_all` and `waiting_for` do
+look at every core, parked or not.
+
 ## What's proved, and what's tested
 **Proved** of the calls that you make, on one counter, for any number of cores, any table size and
-any order of calls. The numbers are those of the rules in NOTES.md.
+any order of calls, however cores park, wake and join.
+The numbers are those of the rules in NOTES.md.
 1. An object is never freed while you hold a `Ref` to it.
-2. A round ends exactly when the last core flushes in it. That flush frees just the objects whose
-   totals were zero all through the round, with no lookup and no flushed change. From any moment at
-   which its total isn't zero, an object lasts for the rest of that round and all of the next.
+2. A round ends exactly when the last core that it waits for flushes or parks. That frees just the
+   objects whose totals were zero all through the round, with no lookup and no flushed change. Two
+   rounds need no flush, since every core is parked: the further one that the last core to park
+   ends, and one that `flush_all` ends. From any moment at which its total isn't zero, an object
+   lasts until that round and the next have both ended.
 3. A lookup gives the very object that you asked for, and says `:gone` only if it has been freed.
    What's gone stays gone, even when its memory is used again. An edit through `get` changes that
    object alone.
-4. An object that nobody holds or looks up is freed by the time three rounds have ended. A flush
-   hands it back, exactly once. Each `flush_all` empties every table and ends one round. `close`
-   returns just the objects that are left.
+4. An object that nobody holds or looks up is freed by the time three rounds have ended. A flush or
+   a parking hands it back, exactly once. Each `flush_all` empties every table and ends one round.
+   `close` returns just the objects that are left.
 5. After it flushes, a core can acquire and release `table_size` different objects and change only
-   its own table, whatever the other cores do. A lookup counts the same way, but also makes one
-   shared write if it's the first thing to disturb that object's zero in the round.
+   its own table, whatever the other cores do. If it was parked, it also tells the round that it's
+   awake. A lookup counts the same way, but also makes one shared write if it's the first thing to
+   disturb that object's zero in the round.
+6. A parked core has nothing pending, and no round waits for it. Only its own acquire, release or
+   successful lookup wakes it, and a core that joins starts parked. `waiting_for()` lists just the
+   awake cores that haven't flushed in this round, and is empty only when every core is parked.
+7. While every core is parked, each object that's left is held or was forgotten.
 
 refcache.stet says what each call does, in the terms of state.stet, and proved.stet follows those
 claims through a program's calls. The proofs go down through the hash tables, the review queue and
 the reuse of memory.
 
 **Where the proofs stop:**
-- They're about calls that return. A search of a table and a flush are proved to end, but it's only
-  tested that a correct call doesn't panic.
+- They're about calls that return. A search of a table, a flush and a parking are proved to end, but
+  it's only tested that a correct call doesn't panic.
 - They take it that a `Ref` is never copied, made up or used after its release. The compiler refuses
   those, and test/misuse.sh checks that it does. One that's forgotten, or lost in a panic, counts
   as held for good.
@@ -116,6 +182,7 @@ the reuse of memory.
 - That a counter refuses another's `Ref`s and `Weak`s, which rests on their random numbers.
 - `candidates()`, and how many `shared_writes` a flush or a full table makes. Generated histories
   compare those with a plain version, along with each total and all that's freed.
+- That `flush_all` takes the cores in order, and that parked cores don't slow the others.
 - Objects that hold `Ref`s, and threads that share a counter behind a lock.
 
 **Checked at run time:** that a `Ref` belongs to this counter, core numbers, indexes and overflow.

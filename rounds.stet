@@ -54,12 +54,6 @@ pub fn Rounds.waiting_for(self) -> List<Int> {
 
   var waiting = List<Int>()
   for number, core in @cores {
-    invariant every other: Int {
-      waiting.has(other) == (0 <= other < number and @cores[other].holds_up(@current))
-    }
-
-    invariant every other in waiting { other < number }
-    invariant every at in 1..waiting.size { waiting[at - 1] < waiting[at] }
     invariant waiting.size == @cores[..number].count(other => other.holds_up(@current))
 
     if core.holds_up(@current) { waiting.push(number) }

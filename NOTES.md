@@ -17,8 +17,18 @@ These hold however cores park, wake and join.
 6. A parked core has nothing pending, and never holds up freeing.
 7. While every core is parked, the counter keeps only objects that someone holds or has given up
    for good.
+8. When a full table is at least half zeros, making room leaves every shared total at the number
+   that it had.
+9. No change is lost or counted twice. Once every core has flushed its changes, each object's shared
+   total is the number of references to it.
 
 ## Other rules
+- When a call needs a new entry in a full table, and at least half of the entries add up to zero,
+  the core drops all of those and keeps the others pending. The new entry doesn't count. Otherwise
+  it empties the table. Making room frees nothing and ends no round.
+- Dropping an entry disturbs its object if the shared total is zero, as flushing that entry would.
+  Rule 1 needs this, since another core may still hold the object. The total keeps its number, but
+  the review starts again, which counts as one shared write in a round for all cores together.
 - Parking flushes a core, and counts as its flush in this round. Parking or flushing a core that's
   already parked changes nothing. A new counter's cores are all awake.
 - A parked core wakes when it acquires, releases or finds an object, and at no other time. The round

@@ -116,6 +116,35 @@ pub fn Pending.pop(edit self) -> Entry? {
   replace(edit @buckets[at], empty)
 }
 
+// Whether at least half of the entries add up to zero. They're counted only now, since a running
+// count would slow every `add`.
+pub fn Pending.is_half_zeros(self) -> Bool {
+  2 * @used_buckets.count(at => @buckets[at].change == 0) >= @used_buckets.size
+}
+
+// Removes each entry that adds up to zero, and calls `on_drop` with its object.
+//
+// That leaves gaps, which would end a search too soon. So the others are placed again, oldest
+// first. Each lands in its old bucket or an earlier one on its search, and keeps its order.
+pub inline fn Pending.drop_zeros(edit self, on_drop: fn(Int)) {
+  var kept = 0
+  for age in 0..@used_buckets.size {
+    entry = replace(edit @buckets[@used_buckets[age]], empty)
+    if entry.change == 0 {
+      on_drop(entry.object)
+      continue
+    }
+
+    var at = Int((u64(entry.object) *% fibonacci_multiplier) >> @hash_shift)
+    while @buckets[at].object != no_object { at = (at + 1) & (@buckets.size - 1) }
+    @buckets[at] = entry
+    @used_buckets[kept] = at
+    kept += 1
+  }
+
+  @used_buckets.truncate(kept)
+}
+
 // The bucket where the search for an object starts.
 spec fn home(object: Int, hash_shift: u8) -> Int {
   opaque

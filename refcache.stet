@@ -100,7 +100,8 @@ pub fn Ref.weak(self) -> Weak<T> { Weak { index: @index, generation: @generation
 pub fn Ref.forget(take self) { Ref { .. } = take self }
 
 // `table_size` is how many different objects a core can touch between flushes without changing
-// a shared total. One more makes it add its changes to the totals early.
+// a shared total. For one more, it drops the entries that add up to zero if those are at least half
+// of its table, and otherwise adds all its changes to the totals early.
 pub fn Refcache.new(cores: Size, table_size: Size = 64) -> Refcache<T> uses Random.bytes {
   require cores >= 1, table_size >= 1
   claim result.is_valid() and result.cores() == cores and result.table_size() == table_size
@@ -439,16 +440,24 @@ inline fn Refcache.record(edit self, core: Int, index: Size, change: Int) {
   match @tables[core].add(index, change) {
     :updated => {}
     :created => @rounds.wake(core)
-    :full => @spill_and_record(core, index, change)
+    :full => @make_room_and_record(core, index, change)
   }
 }
 
-// Emptying a full table doesn't count as a flush, so it never frees an object.
-fn Refcache.spill_and_record(edit self, core: Int, index: Size, change: Int) {
+// Making room doesn't count as a flush, so it never frees an object. Either way it clears at least
+// half of the table, so a large one costs no more steps for each call than a small one.
+fn Refcache.make_room_and_record(edit self, core: Int, index: Size, change: Int) {
   proved require 0 <= core < @cores() and not @is_parked(core)
 
-  @empty_table(core)
-  if @tables[core].add(index, change) is :full { panic("an empty table has room") }
+  if @tables[core].is_half_zeros() { @drop_zeros(core) } else { @empty_table(core) }
+  if @tables[core].add(index, change) is :full { panic("room has just been made") }
+}
+
+// A dropped entry adds nothing to its total, but still has to disturb a zero (see `Total.add`).
+fn Refcache.drop_zeros(edit self, core: Int) {
+  @tables[core].drop_zeros(object => {
+    if @slots[object].total.disturb(@rounds.current) { @shared_writes += 1 }
+  })
 }
 
 fn Refcache.empty_table(edit self, core: Int) {

@@ -110,6 +110,10 @@ fn World.flush_all(edit self) {
   freed = @cache.flush_all()
   @judge_freed(freed)
   expect freed.sorted() == @plain.flush_all().sorted()
+  for id, history in @histories {
+    if history.is_freed { continue }
+    expect @cache.shared_total(history.weak) == @holders.count(holder => holder.id == id)
+  }
 }
 
 fn World.park(edit self, core: Int) {

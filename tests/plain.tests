@@ -43,7 +43,7 @@ pub fn Plain.waiting_for(self) -> List<Int> {
 
 pub fn Plain.change(edit self, core: Int, id: Int, change: Int) {
   @parked_cores.retain(parked => parked != core)
-  if not @tables[core].has(id) and @tables[core].size == @table_size { @publish(core) }
+  if not @tables[core].has(id) and @tables[core].size == @table_size { @make_room(core) }
   @tables[core].get_or_insert(id, 0) += change
 }
 
@@ -93,6 +93,18 @@ fn Plain.end_round(edit self) -> List<Int> {
   }
 
   freed
+}
+
+fn Plain.make_room(edit self, core: Int) {
+  zeros = @tables[core].filter_map((id, change) => if change == 0 { id } else { none })
+  if zeros.size < @table_size - zeros.size { return @publish(core) }
+
+  @tables[core].retain((_, change) => change != 0)
+  for id in zeros {
+    edit object = @objects.get(id) else panic("a freed object has no pending changes")
+    if object.is_quiet { @shared_writes += 1 }
+    object.is_quiet = false
+  }
 }
 
 fn Plain.publish(edit self, core: Int) {

@@ -1,0 +1,175 @@
+// What a core does when it needs a new entry in a full table, as the package's users see it.
+
+import refcache { Ref, Refcache, Weak }
+
+// Inserts an object, and keeps its first reference for good.
+fn Refcache.insert_kept(edit self, take value: T) -> Weak<T> {
+  ref = @insert(value)
+  weak = ref.weak()
+  ref.forget()
+  weak
+}
+
+fn Refcache.find(edit self, core: Int, weak: Weak<T>) -> Ref<T> {
+  :found(ref) = @lookup(core, weak) else panic("it hasn't been freed")
+  ref
+}
+
+fn Refcache.visit(edit self, core: Int, ref: Ref<T>) { @release(core, @acquire(core, ref)) }
+
+// A counter with the objects A, B, C and so on, and the first reference to each.
+type Catalog { cache: Refcache<Char>, firsts: List<Ref<Char>> }
+
+fn Catalog.new(cores: Size, table_size: Size, names: Str) -> Catalog {
+  var cache = Refcache<Char>.new(cores, table_size), firsts = List<Ref<Char>>()
+  for name in names.chars { firsts.push(cache.insert(name)) }
+  Catalog { cache, firsts }
+}
+
+fn Catalog.acquire(edit self, names: Str) {
+  for name in names.bytes { @cache.acquire(0, @firsts[name - 'A']).forget() }
+}
+
+fn Catalog.visit(edit self, names: Str) {
+  for name in names.bytes { @cache.visit(0, @firsts[name - 'A']) }
+}
+
+fn Catalog.totals(self) -> List<Int> {
+  @firsts.map(ref => @cache.shared_total(ref.weak()) else panic("it's held"))
+}
+
+fn Catalog.finish(take self) {
+  for ref in take @firsts { ref.forget() }
+}
+
+test "a table that's mostly zeros drops them, and keeps the rest pending" {
+  var catalog = Catalog.new(cores: 2, table_size: 4, names: "ABCDE")
+  catalog.acquire("A")
+  catalog.visit("BCD")
+  catalog.acquire("E")
+  expect catalog.cache.shared_writes == 0 and catalog.totals() == [1, 1, 1, 1, 1]
+
+  expect catalog.cache.flush(0) == []
+  expect catalog.cache.shared_writes == 2 and catalog.totals() == [2, 1, 1, 1, 2]
+  catalog.finish()
+}
+
+test "exactly half is enough, and making room isn't a flush" {
+  var catalog = Catalog.new(cores: 2, table_size: 4, names: "ABCDEFG")
+  catalog.acquire("AB")
+  catalog.visit("CD")
+  catalog.acquire("EF")
+  expect catalog.cache.shared_writes == 0
+
+  catalog.acquire("G")
+  expect catalog.cache.shared_writes == 4 and catalog.totals() == [2, 2, 1, 1, 2, 2, 1]
+  expect catalog.cache.round() == 1 and catalog.cache.waiting_for() == [0, 1]
+  catalog.finish()
+}
+
+test "a table that's less than half zeros is emptied" {
+  var catalog = Catalog.new(cores: 2, table_size: 3, names: "ABCD")
+  catalog.acquire("AB")
+  catalog.visit("C")
+  catalog.acquire("D")
+  expect catalog.cache.shared_writes == 2 and catalog.totals() == [2, 2, 1, 1]
+  catalog.finish()
+}
+
+test "a release stays pending" {
+  var cache = Refcache<Text>.new(1, table_size: 2)
+  a = cache.insert("A")
+  b = cache.insert("B")
+  c = cache.insert("C")
+  released = a.weak()
+  cache.release(0, a)
+  cache.visit(0, b)
+  cache.acquire(0, c).forget()
+  expect cache.shared_writes == 0 and cache.candidates() == 0 and cache.shared_total(released) == 1
+
+  expect cache.flush(0) == []
+  expect cache.flush(0) == ["A"]
+  b.forget()
+  c.forget()
+}
+
+test "lookups and releases make room too, on a core that joined" {
+  var cache = Refcache<Text>.new(1, table_size: 2)
+  expect cache.add_core() == 1
+  a = cache.insert("A")
+  b = cache.insert_kept("B")
+  c = cache.insert_kept("C")
+  d = cache.insert("D")
+  released = d.weak()
+
+  second = cache.acquire(1, a)
+  cache.release(1, cache.find(1, b))
+  cache.release(1, cache.find(1, c))
+  cache.release(1, d)
+  cache.release(1, second)
+  expect cache.shared_writes == 0
+
+  expect cache.park(1) == [] and cache.shared_writes == 1
+  expect cache.shared_total(released) == 0 and cache.shared_total(a.weak()) == 1
+  a.forget()
+}
+
+test "a long tail of short visits makes no shared writes" {
+  var cache = Refcache<Int>.new(1), firsts = List<Ref<Int>>(), recent = List<Ref<Int>>()
+  for id in 0..10_000 { firsts.push(cache.insert(id)) }
+  for first in firsts {
+    recent.push(cache.acquire(0, first))
+    if recent.size > 8 { cache.release(0, recent.remove(0)) }
+  }
+
+  for ref in take recent { cache.release(0, ref) }
+  expect cache.flush(0) == [] and cache.shared_writes == 0
+  expect firsts.all(first => cache.shared_total(first.weak()) == 1)
+  for first in take firsts { first.forget() }
+}
+
+test "a reference that two cores pass back and forth survives, though its entries are dropped" {
+  var cache = Refcache<Text>.new(2, table_size: 1)
+  other = cache.insert("B")
+  first = cache.insert("A")
+  var held = cache.acquire(1, first)
+  cache.release(0, first)
+  expect cache.flush(0) == []
+
+  // The total stays at zero. Each core's entry cancels out, and is dropped before that core
+  // flushes.
+  for turn in 0..20 {
+    taker = turn % 2
+    giver = 1 - taker
+    next = cache.acquire(taker, held)
+    cache.release(giver, replace(edit held, next))
+    cache.visit(giver, other)
+    expect cache.flush(giver) == [] and cache.shared_total(held.weak()) == 0
+  }
+
+  expect cache.get(held) == "A"
+  cache.release(0, held)
+  expect cache.flush_all() + cache.flush_all() + cache.flush_all() == ["A"]
+  other.forget()
+}
+
+test "dropping entries restarts a zero's review, with one shared write for all cores" {
+  var cache = Refcache<Text>.new(2, table_size: 1)
+  other = cache.insert("B")
+  first = cache.insert("A")
+  weak = first.weak()
+  cache.release(0, first)
+  expect cache.flush(0) == []
+  cache.release(0, cache.find(0, weak))  // This entry is left over as round 1 ends.
+  expect cache.flush(1) == [] and cache.round() == 2 and cache.shared_writes == 1
+
+  cache.visit(0, other)
+  expect cache.shared_writes == 2 and cache.shared_total(weak) == 0
+  cache.release(1, cache.find(1, weak))
+  cache.visit(1, other)
+  expect cache.shared_writes == 2
+
+  expect cache.flush_all() == []
+  expect cache.flush_all() == ["A"]
+  other.forget()
+}

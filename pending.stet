@@ -119,6 +119,8 @@ pub fn Pending.pop(edit self) -> Entry? {
 // Whether at least half of the entries add up to zero. They're counted only now, since a running
 // count would slow every `add`.
 pub fn Pending.is_half_zeros(self) -> Bool {
+  claim result == (@zeros() >= @size() - @zeros())
+
   2 * @used_buckets.count(at => @buckets[at].change == 0) >= @used_buckets.size
 }
 
@@ -127,22 +129,95 @@ pub fn Pending.is_half_zeros(self) -> Bool {
 // That leaves gaps, which would end a search too soon. So the others are placed again, oldest
 // first. Each lands in its old bucket or an earlier one on its search, and keeps its order.
 pub inline fn Pending.drop_zeros(edit self, on_drop: fn(Int)) {
+  claim @capacity == old @capacity
+  claim every object: Size {
+    @change_to(object) == (old self).change_to(object)
+      and @has(object) == ((old self).change_to(object) != 0)
+  }
+
   var kept = 0
   for age in 0..@used_buckets.size {
-    entry = replace(edit @buckets[@used_buckets[age]], empty)
-    if entry.change == 0 {
-      on_drop(entry.object)
-      continue
+    invariant 0 <= kept <= age and @used_buckets.size == old @used_buckets.size
+    invariant @buckets.size == old @buckets.size and @ages.size == @buckets.size
+    invariant @buckets.count(bucket => bucket.object >= 0) == kept + @used_buckets.size - age
+    invariant every later in age..@used_buckets.size {
+      @used_buckets[later] == (old @used_buckets)[later]
+        and @buckets[@used_buckets[later]] == (old @buckets)[@used_buckets[later]]
     }
 
-    var at = Int((u64(entry.object) *% fibonacci_multiplier) >> @hash_shift)
-    while @buckets[at].object != no_object { at = (at + 1) & (@buckets.size - 1) }
+    invariant every listed, at in @used_buckets {
+      if listed < kept or listed >= age {
+        at < @buckets.size and @buckets[at].object >= 0 and @ages[at] == listed
+      }
+    }
+
+    invariant every at, bucket in @buckets {
+      bucket == empty
+        or (@used_buckets.get(@ages[at]) == at
+          and (@ages[at] >= age or (@ages[at] < kept and bucket.change != 0)))
+    }
+
+    invariant every at, bucket in @buckets {
+      every passed, other in @buckets {
+        if bucket.object >= 0 and is_passed(home(bucket.object, @hash_shift), passed, at) {
+          if other.object >= 0 {
+            other.object != bucket.object and @ages[passed] < @ages[at]
+          } else {
+            @ages[at] >= age
+          }
+        }
+      }
+    }
+
+    invariant every object: Size {
+      @buckets.sum(bucket => if bucket.object == object { bucket.change } else { 0 })
+        == (old self).change_to(object)
+    }
+
+    gap = @used_buckets[age]
+    entry = @buckets[gap]
+    if entry.change == 0 { on_drop(entry.object) }
+    @buckets[gap] = empty
+    if entry.change == 0 { continue }
+
+    prove every other in @buckets { other.object != entry.object }
+    prove @buckets[gap].object == no_object
+    at = first_empty_bucket(@buckets, @hash_shift, entry.object)
+    prove at == gap or is_passed(home(entry.object, @hash_shift), at, gap)
     @buckets[at] = entry
+    @ages = proof_only(@ages.with_item_at(at, kept))
     @used_buckets[kept] = at
     kept += 1
   }
 
   @used_buckets.truncate(kept)
+}
+
+// Returns the first empty bucket that a search for an object comes to.
+fn first_empty_bucket(buckets: [Entry], hash_shift: u8, object: Size) -> Size {
+  proved require 1 <= hash_shift < 64 and buckets.size == 1 << (64 - hash_shift)
+  proved require any bucket in buckets { bucket.object == no_object }
+  claim result < buckets.size and buckets[result].object == no_object
+  claim every passed, other in buckets {
+    if is_passed(home(object, hash_shift), passed, result) { other.object != no_object }
+  }
+
+  claim terminates
+
+  var at = Int((u64(object) *% fibonacci_multiplier) >> hash_shift)
+  spec start = at
+  spec gap = buckets.find_where(bucket => bucket.object == no_object) else 0
+  while buckets[at].object != no_object {
+    decreases if at <= gap { gap - at } else { gap + buckets.size - at }
+    invariant every passed, other in buckets {
+      if is_passed(start, passed, at) { other.object != no_object }
+    }
+
+    proof wraps_around(at, 64 - hash_shift)
+    at = (at + 1) & (buckets.size - 1)
+  }
+
+  at
 }
 
 // The bucket where the search for an object starts.
@@ -166,6 +241,9 @@ proof fn wraps_around(at: Int, bits: Int) {
 
 // How many objects have an entry.
 pub spec fn Pending.size(self) -> Int { @used_buckets.size }
+
+// How many entries add up to zero.
+pub spec fn Pending.zeros(self) -> Int { @used_buckets.count(at => @buckets[at].change == 0) }
 
 pub spec fn Pending.is_empty(self) -> Bool {
   @size() == 0 and every object: Size { not @has(object) }

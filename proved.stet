@@ -40,6 +40,15 @@ pub type Program {
     }
   }
 
+  // Rule 9. Once every core has flushed its changes, each total is the number of references.
+  claim if every core in 0..@cache.cores() { @cache.has_nothing_pending(core) } {
+    every weak: Weak<Int> {
+      if @cache.shared_total(weak) is some(total) {
+        total == @held.count(ref => ref.weak() == weak)
+      }
+    }
+  }
+
   claim every method {
     @cache.keeps_objects(old @cache) and @cache.keeps_deadlines(old @cache)
   }
@@ -142,6 +151,12 @@ pub fn Program.make(edit self, call: Call) {
     }
   }
 
+  // Rule 8. On a core whose table is at least half zeros, no call that may have to make room
+  // changes the number in any shared total.
+  claim if call.noting_core() is some(core) and (old @cache).is_half_zeros(core) {
+    every weak: Weak<Int> { @cache.shared_total(weak) == (old @cache).shared_total(weak) }
+  }
+
   // Only a lookup gives a reference to an object that has none.
   claim every number, weak in old @weaks {
     if (old @cache).references(weak) == 0 and not call.looks_up(number) {
@@ -162,6 +177,14 @@ pub fn Program.make(edit self, call: Call) {
 }
 
 spec fn Call.looks_up(self, number: Int) -> Bool { self is :lookup(_, wanted) and wanted == number }
+
+// The core in whose table a call may note a change.
+spec fn Call.noting_core(self) -> Int? {
+  match self {
+    :acquire(core, _) | :release(core, _) | :lookup(core, _) => core
+    else => none
+  }
+}
 
 // Rule 2. From any moment at which an object's total isn't zero, or its zero has been disturbed, it
 // lasts for the rest of that round and all of the next.

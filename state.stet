@@ -97,6 +97,16 @@ pub spec fn Refcache.has_room_for(self, core: Int, weak: Weak<T>) -> Bool {
   @is_pending(core, weak) or @room(core) > 0
 }
 
+// What a core's entry for an object adds up to, which is zero if it has none.
+pub spec fn Refcache.pending_change(self, core: Int, weak: Weak<T>) -> Int {
+  if @is_pending(core, weak) { @tables[core].change_to(weak.index) } else { 0 }
+}
+
+// Whether at least half of the entries in a core's table add up to zero.
+pub spec fn Refcache.is_half_zeros(self, core: Int) -> Bool {
+  @tables.get(core) is some(table) and 2 * table.zeros() >= table.size()
+}
+
 // Whether a core's table is empty.
 pub spec fn Refcache.has_nothing_pending(self, core: Int) -> Bool {
   @room(core) == @table_size() and every weak: Weak<T> { not @is_pending(core, weak) }
@@ -227,6 +237,19 @@ pub spec fn Refcache.has_same_totals(self, before: Refcache<T>) -> Bool {
     and @vacant == before.vacant
     and @review_queue == before.review_queue
     and @shared_writes == before.shared_writes
+}
+
+// Whether a core has made room since `before`, and noted a change to one object. A table that was
+// half zeros keeps just its other entries, and no total's number changes. Any other keeps nothing.
+pub spec fn Refcache.has_made_room(self, core: Int, noted: Weak<T>, before: Refcache<T>) -> Bool {
+  @is_pending(core, noted) and every weak: Weak<T> {
+    if before.is_half_zeros(core) {
+      @shared_total(weak) == before.shared_total(weak)
+        and (weak == noted or @is_pending(core, weak) == (before.pending_change(core, weak) != 0))
+    } else {
+      weak == noted or not @is_pending(core, weak)
+    }
+  }
 }
 
 // Whether every core's table but this one's is as it was.

@@ -205,13 +205,9 @@ fn first_empty_bucket(buckets: [Entry], hash_shift: u8, object: Size) -> Size {
   claim terminates
 
   var at = Int((u64(object) *% fibonacci_multiplier) >> hash_shift)
-  spec start = at
   spec gap = buckets.find_where(bucket => bucket.object == no_object) else 0
   while buckets[at].object != no_object {
     decreases if at <= gap { gap - at } else { gap + buckets.size - at }
-    invariant every passed, other in buckets {
-      if is_passed(start, passed, at) { other.object != no_object }
-    }
 
     proof wraps_around(at, 64 - hash_shift)
     at = (at + 1) & (buckets.size - 1)

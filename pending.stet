@@ -135,8 +135,10 @@ pub inline fn Pending.drop_zeros(edit self, on_drop: fn(Int)) {
       and @has(object) == ((old self).change_to(object) != 0)
   }
 
-  var kept = 0
-  for age in 0..@used_buckets.size {
+  // The entries that are older than every zero can stay where they are.
+  first_zero = @used_buckets.find_where(at => @buckets[at].change == 0) else @used_buckets.size
+  var kept = first_zero
+  for age in first_zero..@used_buckets.size {
     invariant 0 <= kept <= age and @used_buckets.size == old @used_buckets.size
     invariant @buckets.size == old @buckets.size and @ages.size == @buckets.size
     invariant @buckets.count(bucket => bucket.object >= 0) == kept + @used_buckets.size - age
@@ -145,6 +147,7 @@ pub inline fn Pending.drop_zeros(edit self, on_drop: fn(Int)) {
         and @buckets[@used_buckets[later]] == (old @buckets)[@used_buckets[later]]
     }
 
+    // `used_buckets` has the entries that were kept, then a stale part, then those still to do.
     invariant every listed, at in @used_buckets {
       if listed < kept or listed >= age {
         at < @buckets.size and @buckets[at].object >= 0 and @ages[at] == listed
@@ -157,6 +160,7 @@ pub inline fn Pending.drop_zeros(edit self, on_drop: fn(Int)) {
           and (@ages[at] >= age or (@ages[at] < kept and bucket.change != 0)))
     }
 
+    // Only the search for an entry that's still to do can come to a gap.
     invariant every at, bucket in @buckets {
       every passed, other in @buckets {
         if bucket.object >= 0 and is_passed(home(bucket.object, @hash_shift), passed, at) {

@@ -461,7 +461,8 @@ inline fn Refcache.record(edit self, core: Int, index: Size, change: Int) {
 
 // Making room doesn't count as a flush, so it never frees an object. Either way it clears at least
 // half of the table, so a large one costs no more steps for each call than a small one.
-fn Refcache.make_room_and_record(edit self, core: Int, index: Size, change: Int) {
+// Without `inline`, even the calls that have room take about 5% more instructions.
+inline fn Refcache.make_room_and_record(edit self, core: Int, index: Size, change: Int) {
   proved require 0 <= core < @cores() and not @is_parked(core)
 
   if @tables[core].is_half_zeros() { @drop_zeros(core) } else { @empty_table(core) }

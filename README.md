@@ -56,9 +56,17 @@ and run it with `stet build demo/main.stet -o tmp/demo && tmp/demo`.
   at most three calls of `flush_all`.
 - **Shared writes are rare while a core touches at most `table_size` objects between flushes.** It
   then writes to each one's total at most once, as it flushes. A lookup of an object whose total is
-  zero can add one write in a round, for all cores together. One object too many makes the core
-  empty its table early, so size the table for the busy objects. Each core's table takes 64 to 128
-  bytes for each object that it has room for, from the start.
+  zero can add one write in a round, for all cores together.
+- **For one object more, the core makes room.** If at least half of its entries add up to zero, it
+  drops those, keeps the others pending, and changes the number in no shared total. Otherwise it
+  empties its table early. Neither is a flush. Dropping an entry for an object whose total is zero
+  restarts its review, and can make that same one write in a round.
+- **Make the table twice as large as the number of entries that aren't zero at one time,** and it's
+  never emptied early, however many objects the core visits. An entry is zero when the core has
+  released as many references to that object as it has taken, since it last flushed. So count the
+  objects that its requests hold at once, those that they held at its last flush, and any whose
+  references are kept or pass between cores. Each core's table takes 64 to 128 bytes for each object
+  that it has room for, from the start.
 - **A `Ref` can't be copied or dropped.** A program that releases one twice, uses it afterward or
   loses it doesn't compile.
 - **A panic does lose the `Ref`s that its task holds,** and their objects stay until `close`. If
@@ -133,7 +141,21 @@ after 4,000. These times are from one thread of a shared machine, and include th
 |-|-|-|
 | 8 | about 4 ns | 1 in 530 calls |
 | 64 | about 4 ns | 1 in 72 calls |
-| 100,000, evenly, so that tables always overflow | about 16 ns | nearly every call |
+| 100,000, evenly, and each held for 256 requests, so that tables are always emptied | about 17 ns | nearly every call |
+
+test/full_tables.stet sends 30% of a core's requests to 100,000 rarely used courses, and the rest to
+8 busy ones. It holds 8 references at a time, and flushes after 4,000 calls, so up to 16 entries
+aren't zero.
+
+| Table size | Shared writes |
+|-|-|
+| 16 | 1 in 5 calls |
+| 24 | 1 in 60 calls |
+| 32 or 64 | 1 in 410 calls, all at flushes |
+
+Making room clears at least half of a table, so it takes a few steps for each call at any size. When
+every request is a short visit to another course, a call takes about 5 ns with a table of 64 or
+4,096, and about 25 ns with one of 100,000, which needs far more memory.
 
 Parked cores don't slow an awake core's calls or its flush: test/many_parked_cores.stet runs a
 million rounds in the same time with 10,000 of them as with none. `flush_all` and `waiting_for` do
@@ -163,6 +185,11 @@ The numbers are those of the rules in NOTES.md.
    successful lookup wakes it, and a core that joins starts parked. `waiting_for()` lists just the
    awake cores that haven't flushed in this round, and is empty only when every core is parked.
 7. While every core is parked, each object that's left is held or was forgotten.
+8. When a full table is at least half zeros, making room leaves every shared total at the number
+   that it had, and keeps just the entries that aren't zero. Any other full table is emptied.
+   Neither frees an object or ends a round.
+9. No change is lost or counted twice. Whenever every core's table is empty, as its flush leaves it,
+   each object's shared total is the number of `Ref`s to it that are held or were forgotten.
 
 refcache.stet says what each call does, in the terms of state.stet, and proved.stet follows those
 claims through a program's calls. The proofs go down through the hash tables, the review queue and
@@ -182,7 +209,8 @@ the reuse of memory.
 - That a counter refuses another's `Ref`s and `Weak`s, which rests on their random numbers.
 - `candidates()`, and how many `shared_writes` a flush or a full table makes. Generated histories
   compare those with a plain version, along with each total and all that's freed.
-- That `flush_all` takes the cores in order, and that parked cores don't slow the others.
+- That `flush_all` takes the cores in order, that parked cores don't slow the others, and how long
+  making room takes.
 - Objects that hold `Ref`s, and threads that share a counter behind a lock.
 
 **Checked at run time:** that a `Ref` belongs to this counter, core numbers, indexes and overflow.

@@ -51,9 +51,10 @@ and run it with `stet build demo/main.stet -o tmp/demo && tmp/demo`.
 ## How it behaves
 - **A round ends when every awake core has flushed in it,** in any order. Park a core that goes
   idle: while an awake one doesn't flush, nothing is freed. `waiting_for()` says which it is.
-- **An object is freed at the end of the first whole round** in which its total stayed at zero, with
-  no lookup and no flushed change, even changes that cancel out. After its last release, that takes
-  at most three calls of `flush_all`.
+- **An object is freed at the end of the first whole round** in which its total stayed at zero,
+  undisturbed. A lookup disturbs it. So does a core that flushes its entry for the object, or clears
+  that entry to make room, even if its changes cancel out. After the last release, freeing takes at
+  most three calls of `flush_all`.
 - **Shared writes are rare while a core touches at most `table_size` objects between flushes.** It
   then writes to each one's total at most once, as it flushes. A lookup of an object whose total is
   zero can add one write in a round, for all cores together.
@@ -162,32 +163,33 @@ million rounds in the same time with 10,000 of them as with none. `flush_all` an
 look at every core, parked or not.
 
 ## What's proved, and what's tested
-**Proved** of the calls that you make, on one counter, for any number of cores, any table size and
-any order of calls, however cores park, wake and join.
-The numbers are those of the rules in NOTES.md.
-1. An object is never freed while you hold a `Ref` to it.
-2. A round ends exactly when the last core that it waits for flushes or parks. That frees just the
-   objects whose totals were zero all through the round, with no lookup and no flushed change. Two
-   rounds need no flush, since every core is parked: the further one that the last core to park
-   ends, and one that `flush_all` ends. From any moment at which its total isn't zero, an object
-   lasts until that round and the next have both ended.
+**Proved** for one counter, with any number of cores, any table size and any order of calls, however
+cores park, wake and join. The numbers are those of the rules in NOTES.md.
+1. An object is never freed while you hold a `Ref` to it, unless you end the counter itself.
+2. The end of a round frees just the objects whose totals stayed at zero, undisturbed, all through
+   it. A lookup disturbs an object, and so does flushing an entry for it or clearing one to make
+   room. So an object whose total isn't zero lasts until this round and the next have both ended.
+
+   A round ends exactly when the last core that it waits for flushes or parks. With every core
+   parked, there's none to wait for: the last to park ends one more round, and so does each
+   `flush_all`.
 3. A lookup gives the very object that you asked for, and says `:gone` only if it has been freed.
    What's gone stays gone, even when its memory is used again. An edit through `get` changes that
    object alone.
 4. An object that nobody holds or looks up is freed by the time three rounds have ended. A flush or
    a parking hands it back, exactly once. Each `flush_all` empties every table and ends one round.
    `close` returns just the objects that are left.
-5. After it flushes, a core can acquire and release `table_size` different objects and change only
-   its own table, whatever the other cores do. If it was parked, it also tells the round that it's
-   awake. A lookup counts the same way, but also makes one shared write if it's the first thing to
-   disturb that object's zero in the round.
+5. After it flushes, a core can acquire, release and look up `table_size` different objects and
+   change only its own table, whatever the other cores do. There are two exceptions. A parked core
+   tells the round that it's awake. And a lookup makes one shared write if the object's total has
+   been zero, undisturbed, since the round began.
 6. A parked core has nothing pending, and no round waits for it. Only its own acquire, release or
    successful lookup wakes it, and a core that joins starts parked. `waiting_for()` lists just the
    awake cores that haven't flushed in this round, and is empty only when every core is parked.
 7. While every core is parked, each object that's left is held or was forgotten.
 8. When a full table is at least half zeros, making room leaves every shared total at the number
    that it had, and keeps just the entries that aren't zero. Any other full table is emptied.
-   Neither frees an object or ends a round.
+   Neither frees an object or ends a round, but either can restart a review, as rule 2 says.
 9. No change is lost or counted twice. Whenever every core's table is empty, as its flush leaves it,
    each object's shared total is the number of `Ref`s to it that are held or were forgotten.
 
@@ -198,10 +200,10 @@ the reuse of memory.
 **Where the proofs stop:**
 - They're about calls that return. A search of a table, a flush and a parking are proved to end, but
   it's only tested that a correct call doesn't panic.
-- They take it that a `Ref` is never copied, made up or used after its release. The compiler refuses
+- They assume that a `Ref` is never copied, made up or used after its release. The compiler refuses
   those, and test/misuse.sh checks that it does. One that's forgotten, or lost in a panic, counts
   as held for good.
-- They take it that each `Ref` and `Weak` goes to the counter that made it.
+- They assume that each `Ref` and `Weak` goes to the counter that made it.
 - The rules are proved for a counter of `Int`s. The code is the same for any type, and never looks
   inside an object.
 

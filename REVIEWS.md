@@ -31,3 +31,36 @@ README.md names each of these gaps, and each behaves as it says. They could stil
    inside `tasks.isolated`. With every other reference released, the course is still there 100
    rounds later. No call can undo that, short of `close`.
 4. **A cycle is never freed.** Two objects that hold each other outlast two million rounds.
+
+## 2027-01-09, a second review, at 425ad2b
+**No bug found.** The four gaps above are still open.
+
+### What was tried
+- One timing program, built with the code from before making room (f345453) and with today's. Tables
+  of 64 to a million that overflow all the time took 2% to 16% longer, and no more so when large.
+- README.md's advice on table sizes, in 2,000 histories that stay at its limit, with tables of 2 to
+  400. None wrote to a total between flushes, while tables three entries smaller often did.
+- Its figure for memory. A new table of 64 to 100,000 took 66 to 129 bytes for each object, and 7 to
+  17 more once full. No cores, a table of 0 and a table too large for memory each stop with a message.
+- A user's `stet release`, and `stet prove deps`. In a user's generated and simulated tests, two
+  counters still told their `Weak`s apart.
+- Objects that are counters, another counter's `Ref`s, NaN and -0.0, and a tree of 100,001 with weak
+  parents. Objects with a `cleanup` ran it once each, when freed, replaced or left at the end.
+- Four real threads in a built program, sharing a counter behind a lock, and joining, parking and
+  waking. Two million requests each got their own course, and all 1,032,134 objects were freed.
+- 150 histories of 20,000 steps gave the same results natively, in JavaScript, in Wasm and from Python.
+- Eleven ways around the package's types, such as saving a `Weak` as JSON, giving `Ref` a method or a
+  format, and editing through a read-only counter. The compiler refused each.
+
+### For the owner to decide
+1. **A request that's stopped by a limit keeps its object for good, too.** This widens gap 3 above,
+   and needs no bug in the caller. A request takes a `Ref` from a shared counter inside
+   `tasks.isolated`, and runs out of its 100 ms of CPU time. With every core parked, the object is
+   still there. README.md warns only of panics, though its advice for those covers this case.
+2. **Some programs whose tables never overflow are a little slower than before making room,** where
+   the ticket asked for "as fast". A loop of lookups and releases on 8 courses, holding 8 at a time,
+   runs 16% more instructions, and takes 2.4 ns a call in place of 2.0. A loop of acquires and
+   releases runs 2.5% more. test/enrollment_week.stet shows no difference with 8 or 64 courses.
+3. **A core can join, but never leave.** A program that calls `add_core` for each new worker, and
+   parks it when the worker ends, holds 431 MB after 100,000 workers, and each `flush_all` takes
+   0.14 ms. Giving a parked core's number to the next worker avoids that, but README.md doesn't say so.

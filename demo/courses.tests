@@ -1,5 +1,6 @@
 import sim
 import tasks
+import /tests/plain { Plain }
 
 type Ending = returns | panics | runs_out_of_time | runs_out_of_memory
 
@@ -47,6 +48,108 @@ test "a request's course is handed back once, however the request ends" {
 
     Courses.release(0, first)
     expect Courses.park(0) == ["A"]
+  }
+
+  expect registry.close() == []
+}
+
+type Core = Int where 0 <= it < 2
+
+// A `u8` is taken modulo however many courses or references there are to choose from.
+type Step = find(Core, u8) | give_back(u8) | flush(Core) | park(Core)
+
+data Request { steps: List<Step>, ending: Ending }
+
+// Courses are named by their numbers, and the newest are the likeliest to be there still.
+fn pick_course(courses: Size, target: u8) -> Int { courses - 1 - Int(target) % courses }
+
+fn names(courses: [Int]) -> List<Text> { courses.map(course => "{course}").sorted() }
+
+// What a request should do, whatever its ending: each reference that's left is released once, on
+// the core that took it. Returns the courses that each step finds or frees.
+fn predict(edit plain: Plain, steps: [Step], courses: Size) -> List<List<Text>> {
+  var held = List<(Int, Int)>(), answers = List<List<Text>>()
+  for step in steps {
+    var answer = List<Int>()
+    match step {
+      :find(core, target) => {
+        course = pick_course(courses, target)
+        if plain.lookup(core, course) {
+          held.push((core, course))
+          answer.push(course)
+        }
+      }
+      :give_back(target) => if held.size > 0 {
+        (core, course) = held.remove(Int(target) % held.size)
+        plain.change(core, course, -1)
+      }
+      :flush(core) => answer = plain.flush(core)
+      :park(core) => answer = plain.park(core)
+    }
+
+    answers.push(names(answer))
+  }
+
+  for (core, course) in held { plain.change(core, course, -1) }
+  answers
+}
+
+fn perform(request: Request, catalog: [Weak<Text>], answers: [List<Text>]) {
+  var held = List<(Int, Ref<Text>)>()
+  for at, step in request.steps {
+    var answer = List<Text>()
+    match step {
+      :find(core, target) => {
+        if take Courses.find(core, catalog[pick_course(catalog.size, target)]) is some(ref) {
+          answer.push(Courses.name(ref))
+          held.push((core, ref))
+        }
+      }
+      :give_back(target) => if held.size > 0 {
+        (core, ref) = held.remove(Int(target) % held.size)
+        Courses.release(core, ref)
+      }
+      :flush(core) => answer = Courses.flush(core)
+      :park(core) => answer = Courses.park(core)
+    }
+
+    expect answer.sorted() == answers[at]
+  }
+
+  end_request(request.ending)
+  for (core, ref) in take held { Courses.release(core, ref) }
+}
+
+test "any requests, with any endings, give back just what they took" (requests: List<Request>) {
+  sim.allow_panics(requests.count(request => request.ending is not :returns))
+  var registry = Registry.new(2), plain = Plain.new(2, 64), catalog = List<Weak<Text>>()
+  for number, request in requests {
+    // Each request brings a new course, which nothing but requests will hold.
+    first = registry.cache.insert("{number}")
+    catalog.push(first.weak())
+    registry.cache.release(0, first)
+    plain.insert(number)
+    plain.change(0, number, -1)
+
+    answers = predict(edit plain, request.steps, catalog.size)
+    with Courses = edit registry {
+      expect serve(() => perform(request, catalog, answers)) == request.ending
+    }
+
+    for course, weak in catalog {
+      expect registry.cache.shared_total(weak) == plain.total(course)
+    }
+
+    for core in 0..2 {
+      expect registry.cache.is_parked(core) == plain.parked_cores.has(core)
+    }
+
+    expect registry.cache.round() == plain.round
+    expect registry.cache.shared_writes == plain.shared_writes
+  }
+
+  for core in 0..2 {
+    expect registry.cache.park(core).sorted() == names(plain.park(core))
   }
 
   expect registry.close() == []

@@ -40,13 +40,78 @@ test "a request's course is handed back once, however the request ends" {
     first = Courses.insert("A")
     a = first.weak()
     expect serve(() => {
-      ref = Courses.find(0, a) else panic("A is held")
-      expect Courses.name(ref) == "A"
+      hold = Courses.find(0, a) else panic("A is held")
+      expect Courses.name(hold) == "A"
       end_request(ending)
-      Courses.release(0, ref)
     }) == ending
 
     Courses.release(0, first)
+    expect Courses.park(0) == ["A"]
+  }
+
+  expect registry.close() == []
+}
+
+test "a hundred requests, of which half panic, give each reference back only once" {
+  sim.allow_panics(50)
+  var registry = Registry.new(1)
+  with Courses = edit registry {
+    first_a = Courses.insert("A")
+    first_b = Courses.insert("B")
+    (a, b) = (first_a.weak(), first_b.weak())
+    for number in 0..100 {
+      ending: Ending = if number % 2 == 0 { :panics } else { :returns }
+      expect serve(() => {
+        holds = [a, b, a].filter_map(course => Courses.find(0, course))
+        expect holds.map(hold => Courses.name(hold)) == ["A", "B", "A"]
+        end_request(ending)
+      }) == ending
+    }
+
+    expect Courses.flush(0) == [] and Courses.cache.shared_writes == 0
+    expect Courses.cache.shared_total(a) == 1 and Courses.cache.shared_total(b) == 1
+    Courses.release(0, first_a)
+    Courses.release(0, first_b)
+    expect Courses.park(0).sorted() == ["A", "B"]
+  }
+
+  expect registry.close() == []
+}
+
+test "a course is held until the stop, which wakes the core that took it" {
+  sim.allow_panics(1)
+  var registry = Registry.new(1)
+  with Courses = edit registry {
+    first = Courses.insert("A")
+    a = first.weak()
+    Courses.release(0, first)
+    expect serve(() => {
+      hold = Courses.find(0, a) else panic("no round has ended")
+      expect Courses.park(0) == [] and Courses.cache.round() == 3
+      expect Courses.name(hold) == "A"
+      end_request(:panics)
+    }) == :panics
+
+    expect not Courses.cache.is_parked(0)
+    expect Courses.park(0) == ["A"] and Courses.cache.round() == 5
+  }
+
+  expect registry.close() == []
+}
+
+test "a cleanup that runs again leaves a later request's reference alone" {
+  var registry = Registry.new(1)
+  with Courses = edit registry {
+    first = Courses.insert("A")
+    a = first.weak()
+    Courses.release(0, first)
+    earlier = Courses.find(0, a) else panic("no round has ended")
+    Courses.give_back(earlier.key)
+
+    later = Courses.find(0, a) else panic("no round has ended")
+    _ = take earlier
+    expect Courses.park(0) == [] and Courses.name(later) == "A"
+    _ = take later
     expect Courses.park(0) == ["A"]
   }
 
@@ -95,20 +160,17 @@ fn predict(edit plain: Plain, steps: [Step], courses: Size) -> List<List<Text>> 
 }
 
 fn perform(request: Request, catalog: [Weak<Text>], answers: [List<Text>]) {
-  var held = List<(Int, Ref<Text>)>()
+  var held = List<Hold>()
   for at, step in request.steps {
     var answer = List<Text>()
     match step {
       :find(core, target) => {
-        if take Courses.find(core, catalog[pick_course(catalog.size, target)]) is some(ref) {
-          answer.push(Courses.name(ref))
-          held.push((core, ref))
+        if take Courses.find(core, catalog[pick_course(catalog.size, target)]) is some(hold) {
+          answer.push(Courses.name(hold))
+          held.push(hold)
         }
       }
-      :give_back(target) => if held.size > 0 {
-        (core, ref) = held.remove(Int(target) % held.size)
-        Courses.release(core, ref)
-      }
+      :give_back(target) => if held.size > 0 { _ = held.remove(Int(target) % held.size) }
       :flush(core) => answer = Courses.flush(core)
       :park(core) => answer = Courses.park(core)
     }
@@ -117,7 +179,6 @@ fn perform(request: Request, catalog: [Weak<Text>], answers: [List<Text>]) {
   }
 
   end_request(request.ending)
-  for (core, ref) in take held { Courses.release(core, ref) }
 }
 
 test "any requests, with any endings, give back just what they took" (requests: List<Request>) {
@@ -144,7 +205,7 @@ test "any requests, with any endings, give back just what they took" (requests: 
       expect registry.cache.is_parked(core) == plain.parked_cores.has(core)
     }
 
-    expect registry.cache.round() == plain.round
+    expect registry.taken.is_empty() and registry.cache.round() == plain.round
     expect registry.cache.shared_writes == plain.shared_writes
   }
 

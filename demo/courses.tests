@@ -1,3 +1,4 @@
+import cores
 import sim
 import tasks
 import /tests/plain { Plain }
@@ -116,6 +117,71 @@ test "a cleanup that runs again leaves a later request's reference alone" {
   }
 
   expect registry.close() == []
+}
+
+fn work(core: Int, a: Weak<Text>, ending: Ending) -> List<Text> {
+  expect serve(() => {
+    found = Courses.find(core, a)
+    if found is some(hold) {
+      expect Courses.park(core) == [] and Courses.name(hold) == "A"
+    }
+
+    end_request(ending)
+  }) == ending
+
+  Courses.park(core)
+}
+
+test "requests that end at the same time keep what they hold, and leave nothing behind" {
+  sim.allow_panics(2)
+  simulate(only: [], () => {
+    var registry = Registry.new(3)
+    with Courses = edit registry {
+      first = Courses.insert("A")
+      a = first.weak()
+      Courses.release(0, first)
+      freed =
+        cores.map([0, 1, 2], core => work(core, a, if core == 0 { :returns } else { :panics }))
+      expect freed.flat_map(names => names) == ["A"]
+    }
+
+    expect registry.close() == []
+  })
+}
+
+// Shares a counter of one core, and gives its Refs straight to requests.
+shared port Bare = BareCounter { insert, find, release, park, has }
+
+type BareCounter { cache: Refcache<Text> }
+
+fn BareCounter.insert(edit self, name: Str) -> Ref<Text> { @cache.insert(name) }
+
+fn BareCounter.find(edit self, course: Weak<Text>) -> Ref<Text> {
+  :found(ref) = @cache.lookup(0, course) else panic("the course is held")
+  ref
+}
+
+fn BareCounter.release(edit self, take ref: Ref<Text>) { @cache.release(0, ref) }
+
+fn BareCounter.park(edit self) -> List<Text> { @cache.park(0) }
+
+fn BareCounter.has(self, course: Weak<Text>) -> Bool { @cache.has(course) }
+
+test "a plain reference that's lost in any kind of stop keeps its course" {
+  ending = each(Ending.panics, :runs_out_of_time, :runs_out_of_memory)
+  sim.allow_panics(1)
+  with Bare = BareCounter { cache: Refcache.new(1) } {
+    first = Bare.insert("A")
+    a = first.weak()
+    expect serve(() => {
+      ref = Bare.find(a)
+      end_request(ending)
+      Bare.release(ref)
+    }) == ending
+
+    Bare.release(first)
+    expect Bare.park() == [] and Bare.has(a)
+  }
 }
 
 type Core = Int where 0 <= it < 2

@@ -70,8 +70,9 @@ and run it with `stet build demo/main.stet -o tmp/demo && tmp/demo`.
   that it has room for, from the start.
 - **A `Ref` can't be copied or dropped.** A program that releases one twice, uses it afterward or
   loses it doesn't compile.
-- **A panic does lose the `Ref`s that its task holds,** and their objects stay until `close`. If
-  your program carries on after a panic, take and release them outside the `tasks.isolated` call.
+- **Every kind of stop does lose the `Ref`s that its task holds,** be it a panic, a limit on time or
+  memory, or any other. Their objects stay until `close`. So give a request that may be stopped a
+  `Hold` in place of a `Ref`, as in [Requests that may be stopped](#requests-that-may-be-stopped).
 - **Objects may hold `Ref`s.** Release those as `flush` hands the objects back, and end the counter
   with `close`. A cycle is never freed, so make one of its links a `Weak`. `acquire` can't be
   given a `Ref` that's inside one of the counter's objects, so use `lookup` on its `weak()`.
@@ -133,6 +134,117 @@ freed Algebra
 - **The last core to park ends two rounds,** and is handed every object that nobody holds.
 - **`flush_all` wakes no core,** and ends exactly one round, even when every core is parked.
 - **A core that joins** has the same table size as the others, and `cores()` counts it from then on.
+
+## Requests that may be stopped
+To let a request take its own references, copy this recipe into your program as courses.stet, with
+your own type of object in place of `Text`. It's demo/courses.stet.
+```stet
+import campus/refcache { Ref, Refcache, Weak }
+import tasks { Notify }
+
+pub port Courses {
+  insert(name: Str) -> Ref<Text>
+  release(core: Int, take ref: Ref<Text>)
+  flush(core: Int) -> List<Text>
+  park(core: Int) -> List<Text>
+
+  // A request uses the first two, and its Holds call the third.
+  find(core: Int, course: Weak<Text>) -> Hold?
+  name(hold: Hold) -> Text
+  give_back(key: Notify)
+}
+
+// A request's reference. The Ref itself stays in the Registry, where a stop can't lose it. The
+// cleanup runs when the Hold is dropped, or when a panic or a limit stops its request.
+pub unique type Hold { key: Notify } cleanup Courses.give_back(key)
+
+type Taken { core: Int, ref: Ref<Text> }
+
+pub locked type Registry { cache: Refcache<Text>, taken: Map<Notify, Taken> }
+
+pub fn Registry.new(cores: Size) -> Registry {
+  Registry { cache: Refcache.new(cores), taken: Map() }
+}
+
+// Returns the courses that are left. It's a panic if a Hold hasn't been given back.
+pub fn Registry.close(take self) -> List<Text> {
+  Registry { cache, taken } = take self
+  taken.drop_empty()
+  cache.close()
+}
+
+pub Registry is Courses {
+  fn insert(edit self, name: Str) -> Ref<Text> { @cache.insert(name) }
+
+  fn release(edit self, core: Int, take ref: Ref<Text>) { @cache.release(core, ref) }
+
+  fn flush(edit self, core: Int) -> List<Text> { @cache.flush(core) }
+
+  fn park(edit self, core: Int) -> List<Text> { @cache.park(core) }
+
+  // A limit can't stop this method, so no Ref is taken without its Hold.
+  fn find(edit self, core: Int, course: Weak<Text>) -> Hold? {
+    :found(ref) = @cache.lookup(core, course) else return none
+    key = Notify.new()
+    if @taken.put(key, Taken { core, ref }) is not none { panic("no two Notifys are the same") }
+    Hold { key }
+  }
+
+  fn name(self, hold: Hold) -> Text { @cache.get(@taken[hold.key].ref) }
+
+  // A cleanup that a stop interrupts runs again. No key is used twice, so it then finds nothing.
+  fn give_back(edit self, key: Notify) {
+    Taken { core, ref } = @taken.swap_remove(key) else return
+    @cache.release(core, ref)
+  }
+}
+```
+A request then calls `find` for each course that it turns out to need:
+```stet
+import tasks
+import ./courses { Courses, Registry }
+
+fn main() {
+  var registry = Registry.new(cores: 1)
+  with Courses = edit registry {
+    catalog_ref = Courses.insert("Algebra")
+    algebra = catalog_ref.weak()
+
+    tasks.isolated(limits: tasks.Limits { cpu: :total(100ms) }, () => {
+      hold = Courses.find(0, algebra) else return
+      Console.print("the request holds {Courses.name(hold)}")
+      loop {}  // It computes until its limit stops it.
+    }) catch tasks.StopReport(report) {
+      Console.print("it's stopped: {report.reason}")
+    }
+
+    Courses.release(0, catalog_ref)
+    for name in Courses.park(0) { Console.print("freed {name}") }
+  }
+
+  Console.print("{registry.close().size} courses are left")
+}
+```
+That's demo/stopped_request.stet, which `stet run demo/stopped_request.stet` runs. It logs the stop,
+and prints:
+```text
+the request holds Algebra
+it's stopped: the work used up its CPU time
+freed Algebra
+0 courses are left
+```
+
+- **Each `Hold` is given back exactly once,** at the end of its block, or when a panic or a limit
+  stops its request. That has happened by the time `tasks.isolated` returns, and until it does, the
+  object isn't freed. To give one back early, write `_ = take hold`.
+- **Giving one back is an ordinary release,** on the core that took it. It wakes that core if it's
+  parked, so park a core after its requests have ended.
+- **Nothing is kept for a request that has ended.** The registry has one entry for each `Hold` that's
+  out, and its memory follows the most that have been out at once.
+- **Put the `with` around all of your requests,** so that the registry outlasts them.
+- **Add an operation like `name` for each way that you read or edit an object,** and keep it short.
+  A limit can't stop one that says `edit self`, and a panic in one ends the whole program, as naming
+  a core that isn't there would. So do long or risky work in the request, between those calls.
 
 ## Speed
 test/enrollment_week.stet makes 25.6 million lookups and releases on 64 cores, each of which flushes
@@ -201,7 +313,7 @@ the reuse of memory.
 - They're about calls that return. A search of a table, a flush and a parking are proved to end, but
   it's only tested that a correct call doesn't panic.
 - They assume that a `Ref` is never copied, made up or used after its release. The compiler refuses
-  those, and test/misuse.sh checks that it does. One that's forgotten, or lost in a panic, counts
+  those, and test/misuse.sh checks that it does. One that's forgotten, or lost in a stop, counts
   as held for good.
 - They assume that each `Ref` and `Weak` goes to the counter that made it.
 - The rules are proved for a counter of `Int`s. The code is the same for any type, and never looks
@@ -214,5 +326,7 @@ the reuse of memory.
 - That `flush_all` takes the cores in order, that parked cores don't slow the others, and how long
   making room takes.
 - Objects that hold `Ref`s, and threads that share a counter behind a lock.
+- The recipe for requests. Generated requests, with every ending, are compared with the plain
+  version, and test/stopped_requests.stet runs a million on real threads and under real limits.
 
 **Checked at run time:** that a `Ref` belongs to this counter, core numbers, indexes and overflow.

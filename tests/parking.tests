@@ -119,6 +119,37 @@ test "a core that joins starts parked, with a table like the others'" {
   c.forget()
 }
 
+test "workers that overlap each have a whole table of their own" {
+  var cache = Refcache<Text>.new(1, table_size: 2)
+  expect cache.add_core() == 1 and cache.add_core() == 2
+  a = cache.insert("A")
+  b = cache.insert("B")
+  c = cache.insert("C")
+  weaks = [a.weak(), b.weak(), c.weak()]
+
+  cache.acquire(1, a).forget()
+  cache.acquire(1, b).forget()
+  expect cache.park(1) == [] and cache.shared_writes == 2
+
+  cache.acquire(2, a).forget()
+  cache.acquire(2, c).forget()
+  cache.acquire(1, b).forget()
+  cache.acquire(1, c).forget()
+  expect cache.shared_writes == 2 and cache.waiting_for() == [0, 2]
+  expect weaks.filter_map(weak => cache.shared_total(weak)) == [2, 2, 1]
+
+  cache.acquire(1, a).forget()
+  expect cache.shared_writes == 4
+  expect weaks.filter_map(weak => cache.shared_total(weak)) == [2, 3, 2]
+
+  expect cache.park(2) + cache.park(1) == [] and cache.shared_writes == 7 and cache.round() == 1
+  expect weaks.filter_map(weak => cache.shared_total(weak)) == [4, 3, 3]
+
+  a.forget()
+  b.forget()
+  c.forget()
+}
+
 test "the core after the last to join isn't there" {
   asks = each(false, true)
   sim.allow_panics(1)

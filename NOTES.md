@@ -21,7 +21,9 @@ These hold however cores park, wake and join.
    that it had.
 9. No change is lost or counted twice. Once every core has flushed its changes, each object's shared
    total is the number of references to it.
-10. A reference that a request takes as in demo/courses.stet is given back exactly once, however the
+10. However many cores have joined, the counter keeps no more full-sized tables than the most cores
+    that have been awake at once.
+11. A reference that a request takes as in demo/courses.stet is given back exactly once, however the
     request ends, and its object is never freed while the request still holds it.
 
 ## Other rules

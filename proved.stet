@@ -8,8 +8,9 @@ import ./refcache { Ref, Refcache, Weak }
 pub type Program {
   cache: Refcache<Int>,
   held: List<Ref<Int>>,
-  weaks: List<Weak<Int>>,  // One for each object.
-  freed: List<Int>,        // All that the flushes have handed back.
+  weaks: List<Weak<Int>>,      // One for each object.
+  freed: List<Int>,            // All that the flushes have handed back.
+  most_awake: ProofOnly<Int>,  // The most cores that have been awake at once.
 }
   claim @cache.is_valid()
   claim every weak: Weak<Int> {
@@ -49,12 +50,17 @@ pub type Program {
     }
   }
 
+  // Rule 10. It keeps no more full-sized tables than the most cores that have been awake at once.
+  claim @cache.full_sized_tables() <= @most_awake and @cache.awake_cores() <= @most_awake
+  claim every method { @most_awake == max(old @most_awake, @cache.awake_cores()) }
+
   claim every method {
     @cache.keeps_objects(old @cache) and @cache.keeps_deadlines(old @cache)
   }
 
 pub fn Program.new(cores: Size, table_size: Size) -> Program uses Random.bytes {
-  Program { cache: Refcache.new(cores, table_size), held: [], weaks: [], freed: [] }
+  cache = Refcache<Int>.new(cores, table_size)
+  Program { cache, held: [], weaks: [], freed: [], most_awake: proof_only(cores) }
 }
 
 pub fn Program.insert(edit self) {
@@ -65,9 +71,13 @@ pub fn Program.insert(edit self) {
 
 pub fn Program.acquire(edit self, core: Int, at: Int) {
   @held.push(@cache.acquire(core, @held[at]))
+  @most_awake = proof_only(max(@most_awake, @cache.awake_cores()))
 }
 
-pub fn Program.release(edit self, core: Int, at: Int) { @cache.release(core, @held.remove(at)) }
+pub fn Program.release(edit self, core: Int, at: Int) {
+  @cache.release(core, @held.remove(at))
+  @most_awake = proof_only(max(@most_awake, @cache.awake_cores()))
+}
 
 // Returns the object that the lookup gave, if any.
 pub fn Program.lookup(edit self, core: Int, number: Int) -> Int? {
@@ -77,6 +87,7 @@ pub fn Program.lookup(edit self, core: Int, number: Int) -> Int? {
   :found(ref) = @cache.lookup(core, @weaks[number]) else return none
   found = @cache.get(ref)
   @held.push(ref)
+  @most_awake = proof_only(max(@most_awake, @cache.awake_cores()))
   found
 }
 

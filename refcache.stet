@@ -63,6 +63,11 @@ pub unique type Refcache<T: Owned + Any> {
   claim every pub method except [get] { @table_size() == (old self).table_size() }
   claim every pub method except [get, add_core] { @cores() == old @cores() }
 
+  // It makes a table only when more cores are awake than it has tables for.
+  claim every pub method except [get] {
+    @full_sized_tables() <= max((old self).full_sized_tables(), @awake_cores())
+  }
+
   // A core parks only when it's told to, and wakes only when it takes or drops a reference.
   claim every pub method except [get, acquire, release, lookup, park] {
     @has_same_parked_cores(old self)
@@ -105,6 +110,7 @@ pub fn Ref.forget(take self) { Ref { .. } = take self }
 pub fn Refcache.new(cores: Size, table_size: Size = 64) -> Refcache<T> uses Random.bytes {
   require cores >= 1, table_size >= 1
   claim result.is_valid() and result.cores() == cores and result.table_size() == table_size
+  claim result.full_sized_tables() == cores and result.awake_cores() == cores
   claim every core in 0..cores { result.room(core) == table_size and result.waits_for(core) }
   claim every weak: Weak<T> { not result.has(weak) }
   claim every value: T { result.count_of(value) == 0 }

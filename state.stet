@@ -88,6 +88,11 @@ pub spec fn Refcache.deadline(self, weak: Weak<T>) -> Int {
 // How many objects each core's table has room for when it's empty.
 pub spec fn Refcache.table_size(self) -> Int { @tables.first()?.capacity else 0 }
 
+// How many tables it keeps that have room for any object.
+pub spec fn Refcache.full_sized_tables(self) -> Int { @tables.count(table => table.capacity > 0) }
+
+pub spec fn Refcache.awake_cores(self) -> Int { @rounds.cores.count(core => not core.is_parked) }
+
 // How many more objects a core's table has room for.
 pub spec fn Refcache.room(self, core: Int) -> Int {
   if @tables.get(core) is some(table) { table.capacity - table.size() } else { 0 }

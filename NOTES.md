@@ -13,7 +13,7 @@ These hold however cores park, wake and join.
 4. An object that nobody holds or looks up is freed, exactly once, by the time three rounds have
    ended.
 5. Taking and dropping references to a few objects writes to no shared counter until I flush. The
-   one exception is that a parked core tells the round that it's awake.
+   one exception is that a parked core tells the round that it's awake, and takes a table.
 6. A parked core has nothing pending, and never holds up freeing.
 7. While every core is parked, the counter keeps only objects that someone holds or has given up
    for good.
@@ -44,4 +44,8 @@ These hold however cores park, wake and join.
 - Flushing all cores flushes the awake ones in order of number, and ends exactly one round, even if
   none is awake.
 - The round waits for no core only when every core is parked.
+- A core that parks gives up its table, and one that wakes gets an empty one of the full size. A new
+  table is made only when none is spare, and spare ones stay as long as the counter does. Otherwise
+  waking and parking take as long with a large table as with a small one.
+- A parked core, or one that has never woken, costs a small fixed amount of memory at any table size.
 - Parked cores don't slow an awake core's calls or its flush.

@@ -21,7 +21,8 @@ pub type Pending {
   pub readonly capacity: Size,
   ages: ProofOnly<List<Int>>,  // For each bucket that's in use, where it is in `used_buckets`.
 }
-  claim @used_buckets.size <= @capacity and 1 <= @capacity < @buckets.size
+  claim @used_buckets.size <= @capacity and @capacity < @buckets.size
+  claim if @capacity == 0 { @buckets.size == 2 }
   claim @ages.size == @buckets.size
   claim 1 <= @hash_shift < 64 and @buckets.size == 1 << (64 - @hash_shift)
 
@@ -53,6 +54,15 @@ pub fn Pending.new(capacity: Size) -> Pending {
   Pending { buckets, hash_shift: u8(64 - bits), used_buckets: [], capacity, ages: proof_only(ages) }
 }
 
+// Returns the smallest table there is, which is always full.
+pub fn Pending.without_room() -> Pending {
+  claim result.capacity == 0 and result.size() == 0
+  claim every object: Size { not result.has(object) and result.change_to(object) == 0 }
+
+  buckets = List.filled(2, empty)
+  Pending { buckets, hash_shift: 63, used_buckets: [], capacity: 0, ages: proof_only([0, 0]) }
+}
+
 // Adds to an object's pending change. If that needs a new entry and the table is full, it changes
 // nothing. An entry stays even if its change comes to zero (see `Total.add`).
 pub inline fn Pending.add(edit self, object: Size, change: Int) -> Outcome {
@@ -65,7 +75,7 @@ pub inline fn Pending.add(edit self, object: Size, change: Int) -> Outcome {
 
   claim (result is :updated) == (old self).has(object)
   claim @size() == (old self).size() + Int(result is :created)
-  claim @is_same_apart_from(object, old self)
+  claim @capacity == old @capacity and @is_same_apart_from(object, old self)
   claim terminates
 
   var at = Int((u64(object) *% fibonacci_multiplier) >> @hash_shift)
@@ -107,6 +117,7 @@ pub fn Pending.pop(edit self) -> Entry? {
       and not @has(entry.object)
       and @change_to(entry.object) == 0
       and @size() == (old self).size() - 1
+      and @capacity == old @capacity
       and @is_same_apart_from(entry.object, old self)
   } else {
     identical(self, old self) and every object: Size { not @has(object) }
@@ -258,7 +269,7 @@ pub spec fn Pending.change_to(self, object: Int) -> Int {
 }
 
 pub spec fn Pending.is_same_apart_from(self, object: Int, before: Pending) -> Bool {
-  @capacity == before.capacity and every other: Size {
+  every other: Size {
     if other != object {
       @has(other) == before.has(other) and @change_to(other) == before.change_to(other)
     }

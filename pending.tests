@@ -12,6 +12,11 @@ test "a full table refuses only a new object" {
   expect table.add(0, 1) == :updated
 }
 
+test "a table without room refuses every object" (object: Size) {
+  var table = Pending.without_room()
+  expect table.add(object, 1) == :full and table.pop() is none
+}
+
 // Objects whose searches all start at the last bucket of a table of four.
 fn colliding_objects() -> List<Size> {
   var colliding = List<Size>()

@@ -59,6 +59,8 @@ pub type Program {
   }
 
 pub fn Program.new(cores: Size, table_size: Size) -> Program uses Random.bytes {
+  claim result.most_awake == result.cache.awake_cores()
+
   cache = Refcache<Int>.new(cores, table_size)
   Program { cache, held: [], weaks: [], freed: [], most_awake: proof_only(cores) }
 }
@@ -70,11 +72,13 @@ pub fn Program.insert(edit self) {
 }
 
 pub fn Program.acquire(edit self, core: Int, at: Int) {
+  proof has_references(@cache, @held, at)
   @held.push(@cache.acquire(core, @held[at]))
   @most_awake = proof_only(max(@most_awake, @cache.awake_cores()))
 }
 
 pub fn Program.release(edit self, core: Int, at: Int) {
+  proof has_references(@cache, @held, at)
   @cache.release(core, @held.remove(at))
   @most_awake = proof_only(max(@most_awake, @cache.awake_cores()))
 }
@@ -115,6 +119,15 @@ proof fn has_held_objects(cache: Refcache<Int>, held: [Ref<Int>]) {
   claim every ref in held {
     cache.object(ref.weak()) is some(number) and cache.count_of(number) >= 1
   }
+}
+
+// A Ref that's held is one of its object's references.
+proof fn has_references(cache: Refcache<Int>, held: [Ref<Int>], at: Int) {
+  require every weak: Weak<Int> {
+    cache.references(weak) == held.count(ref => ref.weak() == weak)
+  }
+
+  claim if 0 <= at < held.size { cache.references(held[at].weak()) >= 1 }
 }
 
 pub fn Program.add_core(edit self) { _ = @cache.add_core() }

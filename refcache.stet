@@ -5,8 +5,8 @@
 // nothing disturbed that zero. The scheme is Refcache, from "RadixVM: Scalable address spaces for
 // multithreaded applications" (Clements, Kaashoek and Zeldovich, 2013).
 //
-// A core that goes idle can park. Its table is then empty, so no round has to wait for it, and it
-// wakes as it notes its next change.
+// A core that goes idle can park. Its table is then empty, so no round has to wait for it, and
+// another core can have the table. It wakes as it notes its next change.
 
 pub module
 
@@ -38,7 +38,9 @@ type Slot<T: Owned + Any> { generation: Int, total: Total, value: T? }
 // Cores are numbered from 0. It's a caller's mistake, and a panic, to name one that isn't there.
 // It can't be copied, since the copy would accept this one's Refs without having counted them.
 pub unique type Refcache<T: Owned + Any> {
-  tables: List<Pending>,  // One for each core.
+  tables: List<Pending>,        // One for each core. A parked core's has no room.
+  spare_tables: List<Pending>,  // Those that cores gave up as they parked.
+  table_capacity: Size,
   rounds: Rounds,
   slots: List<Slot<T>>,
   vacant: List<Size>,
@@ -52,12 +54,17 @@ pub unique type Refcache<T: Owned + Any> {
   pub readonly shared_writes: Size,
 }
   claim @tables.size == @rounds.cores.size
-  claim every table in @tables { table.capacity == @tables[0].capacity }
+  claim @table_capacity >= 1
+  claim every table in @spare_tables { table.capacity == @table_capacity and table.is_empty() }
   claim @first_generation >= 0 and @first_generation % 2 == 0
 
-  // A parked core has nothing pending.
+  // A parked core has nothing pending, and an awake one has a table of the full size.
   claim every core, table in @tables {
-    if @rounds.cores[core].is_parked { table.is_empty() }
+    if @rounds.cores[core].is_parked {
+      table.capacity == 0 and table.is_empty()
+    } else {
+      table.capacity == @table_capacity
+    }
   }
 
   claim every pub method except [get] { @table_size() == (old self).table_size() }
@@ -117,6 +124,8 @@ pub fn Refcache.new(cores: Size, table_size: Size = 64) -> Refcache<T> uses Rand
 
   Refcache {
     tables: List.filled(cores, Pending.new(table_size)),
+    spare_tables: [],
+    table_capacity: table_size,
     rounds: Rounds.new(cores),
     slots: [],
     vacant: [],
@@ -136,7 +145,7 @@ pub fn Refcache.add_core(edit self) -> Int {
   claim identical(@tables[..result], old @tables) and @has_same_totals(old self)
   claim if (old self).is_valid() { @is_valid() and @has_same_references(old self) }
 
-  @tables.push(Pending.new(@tables[0].capacity))
+  @tables.push(Pending.without_room())
   @rounds.add_core()
   @cores() - 1
 }
@@ -328,7 +337,8 @@ pub fn Refcache.flush(edit self, core: Int) -> List<T> {
 }
 
 // Flushes a core, and returns the objects that this freed. No round then waits for it until it
-// wakes, and the references that it took stay good. On a parked core, it does nothing.
+// wakes, and the references that it took stay good. Its table is kept for the next core to wake.
+// On a parked core, it does nothing.
 //
 // The last core to park ends two rounds, and is handed every object that nobody holds.
 pub fn Refcache.park(edit self, core: Int) -> List<T> {
@@ -361,7 +371,14 @@ pub fn Refcache.park(edit self, core: Int) -> List<T> {
   if @is_parked(core) { return [] }
 
   var freed = @flush(core)
+  spec flushed = self
   @rounds.park(core)
+  @spare_tables.push(replace(edit @tables[core], Pending.without_room()))
+  prove every index: Size {
+    pending_sum(@tables, index) == pending_sum(flushed.tables, index)
+  }
+
+  prove @accounts_for(freed, old self)
   if @rounds.is_idle() { freed.append(@end_idle_round()) }
   freed
 }
@@ -434,6 +451,7 @@ fn Refcache.check_owner(self, ref: Ref<T>) {
 inline fn Refcache.record(edit self, core: Int, index: Size, change: Int) {
   claim @leaves_other_tables(core, old self) and @has_woken(core, old self)
   claim @has_same_objects(old self) and @has_handed_back([], old self)
+  claim @full_sized_tables() <= max((old self).full_sized_tables(), @awake_cores())
   claim every other in 0..@slots.size {
     @true_count(other) == (old self).true_count(other) + if other == index { change } else { 0 }
   }
@@ -457,22 +475,37 @@ inline fn Refcache.record(edit self, core: Int, index: Size, change: Int) {
 
   claim if (old self).is_valid() and (old self).may_record(index, change) { @is_valid() }
 
-  // A parked core's table is empty, so the usual call, which updates an entry, needn't ask.
-  match @tables[core].add(index, change) {
-    :updated => {}
-    :created => @rounds.wake(core)
-    :full => @make_room_and_record(core, index, change)
-  }
+  // A parked core's table has no room, so the usual call needn't ask whether the core is awake.
+  if @tables[core].add(index, change) is :full { @make_room_and_record(core, index, change) }
 }
 
 // Making room doesn't count as a flush, so it never frees an object. Either way it clears at least
 // half of the table, so a large one costs no more steps for each call than a small one.
-// Without `inline`, even the calls that have room take about 5% more instructions.
-inline fn Refcache.make_room_and_record(edit self, core: Int, index: Size, change: Int) {
-  proved require 0 <= core < @cores() and not @is_parked(core)
+fn Refcache.make_room_and_record(edit self, core: Int, index: Size, change: Int) {
+  proved require 0 <= core < @cores()
 
-  if @tables[core].is_half_zeros() { @drop_zeros(core) } else { @empty_table(core) }
+  if @is_parked(core) {
+    @wake(core)
+  } else if @tables[core].is_half_zeros() {
+    @drop_zeros(core)
+  } else {
+    @empty_table(core)
+  }
+
   if @tables[core].add(index, change) is :full { panic("room has just been made") }
+}
+
+// A spare table is already empty, so taking one costs the same at any size.
+fn Refcache.wake(edit self, core: Int) {
+  proved require 0 <= core < @cores() and @is_parked(core)
+  claim @leaves_other_tables(core, old self) and @has_woken(core, old self)
+  claim @has_same_totals(old self) and @tables[core].is_empty()
+  claim every index: Size {
+    pending_sum(@tables, index) == pending_sum(old @tables, index)
+  }
+
+  @tables[core] = @spare_tables.pop() else Pending.new(@table_capacity)
+  @rounds.wake(core)
 }
 
 // A dropped entry adds nothing to its total, but still has to disturb a zero (see `Total.add`).

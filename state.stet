@@ -86,16 +86,18 @@ pub spec fn Refcache.deadline(self, weak: Weak<T>) -> Int {
 }
 
 // How many objects each core's table has room for when it's empty.
-pub spec fn Refcache.table_size(self) -> Int { @tables.first()?.capacity else 0 }
+pub spec fn Refcache.table_size(self) -> Int { @table_capacity }
 
 // How many tables it keeps that have room for any object.
-pub spec fn Refcache.full_sized_tables(self) -> Int { @tables.count(table => table.capacity > 0) }
+pub spec fn Refcache.full_sized_tables(self) -> Int {
+  @tables.count(table => table.capacity > 0) + @spare_tables.size
+}
 
 pub spec fn Refcache.awake_cores(self) -> Int { @rounds.cores.count(core => not core.is_parked) }
 
-// How many more objects a core's table has room for.
+// How many more objects a core's table has room for, or will have as the core wakes.
 pub spec fn Refcache.room(self, core: Int) -> Int {
-  if @tables.get(core) is some(table) { table.capacity - table.size() } else { 0 }
+  if @tables.get(core) is some(table) { @table_size() - table.size() } else { 0 }
 }
 
 pub spec fn Refcache.has_room_for(self, core: Int, weak: Weak<T>) -> Bool {
@@ -170,7 +172,7 @@ pub spec fn Refcache.has_same_parked_cores(self, before: Refcache<T>) -> Bool {
 pub spec fn Refcache.has_woken(self, core: Int, before: Refcache<T>) -> Bool {
   0 <= core < @cores() == before.cores()
     and @has_same_flushes(before)
-    and (before.is_parked(core) or identical(@rounds, before.rounds))
+    and (before.is_parked(core) or @has_same_rounds_and_spares(before))
     and every other in 0..@cores() {
       @is_parked(other) == (other != core and before.is_parked(other))
     }
@@ -224,7 +226,7 @@ pub spec fn Refcache.keeps_deadlines(self, before: Refcache<T>) -> Bool {
 
 // Whether everything but the cores' private tables is as it was.
 pub spec fn Refcache.has_same_shared_state(self, before: Refcache<T>) -> Bool {
-  identical(@rounds, before.rounds) and @has_same_totals(before)
+  @has_same_rounds_and_spares(before) and @has_same_totals(before)
 }
 
 // Whether everything but the cores' private tables is as it was, except that some cores have woken.
@@ -233,7 +235,12 @@ pub spec fn Refcache.has_only_woken_cores(self, before: Refcache<T>) -> Bool {
     and @has_same_totals(before)
     and @has_same_flushes(before)
     and (every core in 0..@cores() { before.is_parked(core) or not @is_parked(core) })
-    and if @has_same_parked_cores(before) { identical(@rounds, before.rounds) }
+    and if @has_same_parked_cores(before) { @has_same_rounds_and_spares(before) }
+}
+
+// Whether the two things that waking a core changes, besides its table, are as they were.
+spec fn Refcache.has_same_rounds_and_spares(self, before: Refcache<T>) -> Bool {
+  identical(@rounds, before.rounds) and identical(@spare_tables, before.spare_tables)
 }
 
 // Whether the objects, their totals and reviews, and the count of shared writes are as they were.

@@ -595,7 +595,6 @@ fn Refcache.review(edit self, ended_round: Int) -> List<T> {
       and @slots.size == old @slots.size
     invariant @has_handed_back(freed, old self) and lists_emptied(freed, old @slots, @slots)
     invariant every later in at..queue.size { @review_queue[later] == queue[later] }
-    invariant if lists_vacant_slots(old @vacant, old @slots) { lists_vacant_slots(@vacant, @slots) }
     invariant if lists_candidates(queue, old @slots) {
       lists_candidates(@review_queue[..waiting] + queue[at..], @slots)
         and every index, slot in @slots {

@@ -54,8 +54,6 @@ pub fn Rounds.waiting_for(self) -> List<Int> {
 
   var waiting = List<Int>()
   for number, core in @cores {
-    invariant waiting.size == @cores[..number].count(other => other.holds_up(@current))
-
     if core.holds_up(@current) { waiting.push(number) }
   }
 

@@ -119,6 +119,24 @@ test "a cleanup that runs again leaves a later request's reference alone" {
   expect registry.close() == []
 }
 
+test "a request's memory limit doesn't count the table that its core needs as it wakes" {
+  var registry = Registry { cache: Refcache.new(1, table_size: 100_000), taken: Map() }
+  core = registry.cache.add_core()
+  with Courses = edit registry {
+    first = Courses.insert("A")
+    a = first.weak()
+    expect serve(() => {
+      hold = Courses.find(core, a) else panic("A is held")
+      expect Courses.name(hold) == "A"
+    }) == :returns
+
+    Courses.release(0, first)
+    expect Courses.park(core) + Courses.park(0) == ["A"]
+  }
+
+  expect registry.close() == []
+}
+
 fn work(core: Int, a: Weak<Text>, ending: Ending) -> List<Text> {
   expect serve(() => {
     found = Courses.find(core, a)

@@ -44,8 +44,6 @@ These hold however cores park, wake and join.
 - Flushing all cores flushes the awake ones in order of number, and ends exactly one round, even if
   none is awake.
 - The round waits for no core only when every core is parked.
-- A core that parks gives up its table, and one that wakes gets an empty one of the full size. A new
-  table is made only when none is spare, and spare ones stay as long as the counter does. Otherwise
-  waking and parking take as long with a large table as with a small one.
-- A parked core, or one that has never woken, costs a small fixed amount of memory at any table size.
+- A core that wakes has an empty table of the full size, and a parked one costs a small fixed amount
+  of memory. Waking and parking over and over take no longer with a large table than a small one.
 - Parked cores don't slow an awake core's calls or its flush.

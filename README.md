@@ -66,8 +66,12 @@ and run it with `stet build demo/main.stet -o tmp/demo && tmp/demo`.
   never emptied early, however many objects the core visits. An entry is zero when the core has
   released as many references to that object as it has taken, since it last flushed. So count the
   objects that its requests hold at once, those that they held at its last flush, and any whose
-  references are kept or pass between cores. Each core's table takes 64 to 128 bytes for each object
-  that it has room for, from the start.
+  references are kept or pass between cores.
+- **Memory for tables follows the most cores that have been awake at once.** A new table takes about
+  64 to 128 bytes for each object that it has room for, and one that has been full keeps about 8 to
+  16 more. A core that parks leaves its table for the next to wake, and no table is freed before
+  the counter is. A parked core, or one that has never woken, takes about 150 bytes at any table
+  size. So 100,000 workers, one at a time and each on a new core, take about 16 MB.
 - **A `Ref` can't be copied or dropped.** A program that releases one twice, uses it afterward or
   loses it doesn't compile.
 - **Every kind of stop does lose the `Ref`s that its task holds,** be it a panic, a limit on time or
@@ -134,6 +138,10 @@ freed Algebra
 - **The last core to park ends two rounds,** and is handed every object that nobody holds.
 - **`flush_all` wakes no core,** and ends exactly one round, even when every core is parked.
 - **A core that joins** has the same table size as the others, and `cores()` counts it from then on.
+- **Give the next worker a parked core's number,** rather than adding a core for each. A parked core
+  has nothing pending, so it's ready for anyone once its last worker's requests have ended. Cores
+  never leave, so each one that you add takes its 150 bytes for good, and makes every `flush_all`
+  and `waiting_for` a little slower.
 
 ## Requests that may be stopped
 To let a request take its own references, copy this recipe into your program as courses.stet, with
@@ -274,6 +282,9 @@ Parked cores don't slow an awake core's calls or its flush: test/many_parked_cor
 million rounds in the same time with 10,000 of them as with none. `flush_all` and `waiting_for` do
 look at every core, parked or not.
 
+Waking and parking take as long with a table of 100,000 as with one of 64, which
+test/many_workers.stet checks. Only a core that wakes when no table is spare has to make one.
+
 ## What's proved, and what's tested
 **Proved** for one counter, with any number of cores, any table size and any order of calls, however
 cores park, wake and join. The numbers are those of the rules in NOTES.md.
@@ -293,8 +304,8 @@ cores park, wake and join. The numbers are those of the rules in NOTES.md.
    `close` returns just the objects that are left.
 5. After it flushes, a core can acquire, release and look up `table_size` different objects and
    change only its own table, whatever the other cores do. There are two exceptions. A parked core
-   tells the round that it's awake. And a lookup makes one shared write if the object's total has
-   been zero, undisturbed, since the round began.
+   tells the round that it's awake, and takes a table. And a lookup makes one shared write if the
+   object's total has been zero, undisturbed, since the round began.
 6. A parked core has nothing pending, and no round waits for it. Only its own acquire, release or
    successful lookup wakes it, and a core that joins starts parked. `waiting_for()` lists just the
    awake cores that haven't flushed in this round, and is empty only when every core is parked.
@@ -304,6 +315,8 @@ cores park, wake and join. The numbers are those of the rules in NOTES.md.
    Neither frees an object or ends a round, but either can restart a review, as rule 2 says.
 9. No change is lost or counted twice. Whenever every core's table is empty, as its flush leaves it,
    each object's shared total is the number of `Ref`s to it that are held or were forgotten.
+10. However many cores have joined, the counter keeps no more full-sized tables than the most cores
+    that have been awake at once, counting those that it began with. Each awake core has one.
 
 refcache.stet says what each call does, in the terms of state.stet, and proved.stet follows those
 claims through a program's calls. The proofs go down through the hash tables, the review queue and
@@ -323,8 +336,8 @@ the reuse of memory.
 - That a counter refuses another's `Ref`s and `Weak`s, which rests on their random numbers.
 - `candidates()`, and how many `shared_writes` a flush or a full table makes. Generated histories
   compare those with a plain version, along with each total and all that's freed.
-- That `flush_all` takes the cores in order, that parked cores don't slow the others, and how long
-  making room takes.
+- That `flush_all` takes the cores in order, that parked cores don't slow the others, how long
+  making room, waking and parking take, and how many bytes many workers use.
 - Objects that hold `Ref`s, and threads that share a counter behind a lock.
 - The recipe for requests. Generated requests, with every ending, are compared with the plain
   version, and test/stopped_requests.stet runs a million on real threads and under real limits.

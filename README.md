@@ -247,8 +247,8 @@ freed Algebra
   object isn't freed. To give one back early, write `_ = take hold`.
 - **Giving one back is an ordinary release,** on the core that took it. It wakes that core if it's
   parked, so park a core after its requests have ended.
-- **Nothing is kept for a request that has ended.** The registry has one entry for each `Hold` that's
-  out, and its memory follows the most that have been out at once.
+- **Nothing is kept for a request that has ended.** The registry has one entry for each `Hold`
+  that's out, and its memory follows the most that have been out at once.
 - **Put the `with` around all of your requests,** so that the registry outlasts them.
 - **Add an operation like `name` for each way that you read or edit an object,** and keep it short.
   A limit can't stop one that says `edit self`, and a panic in one ends the whole program, as naming

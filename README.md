@@ -301,7 +301,8 @@ cores park, wake and join. The numbers are those of the rules in NOTES.md.
    object alone.
 4. An object that nobody holds or looks up is freed by the time three rounds have ended. A flush or
    a parking hands it back, exactly once. Each `flush_all` empties every table and ends one round.
-   `close` returns just the objects that are left.
+   `close` returns just the objects that are left. While every core is parked, each object that's
+   left is held or was forgotten.
 5. After it flushes, a core can acquire, release and look up `table_size` different objects and
    change only its own table, whatever the other cores do. There are two exceptions. A parked core
    tells the round that it's awake, and takes a table. And a lookup makes one shared write if the
@@ -309,14 +310,13 @@ cores park, wake and join. The numbers are those of the rules in NOTES.md.
 6. A parked core has nothing pending, and no round waits for it. Only its own acquire, release or
    successful lookup wakes it, and a core that joins starts parked. `waiting_for()` lists just the
    awake cores that haven't flushed in this round, and is empty only when every core is parked.
-7. While every core is parked, each object that's left is held or was forgotten.
-8. When a full table is at least half zeros, making room leaves every shared total at the number
+7. When a full table is at least half zeros, making room leaves every shared total at the number
    that it had, and keeps just the entries that aren't zero. Any other full table is emptied.
    Neither frees an object or ends a round, but either can restart a review, as rule 2 says.
-9. No change is lost or counted twice. Whenever every core's table is empty, as its flush leaves it,
+8. No change is lost or counted twice. Whenever every core's table is empty, as its flush leaves it,
    each object's shared total is the number of `Ref`s to it that are held or were forgotten.
-10. However many cores have joined, the counter keeps no more full-sized tables than the most cores
-    that have been awake at once, counting those that it began with. Each awake core has one.
+9. However many cores have joined, the counter keeps no more full-sized tables than the most cores
+   that have been awake at once, counting those that it began with. Each awake core has one.
 
 refcache.stet says what each call does, in the terms of state.stet, and proved.stet follows those
 claims through a program's calls. The proofs go down through the hash tables, the review queue and

@@ -27,12 +27,12 @@ pub type Program {
     if @freed.has(number) { @cache.has_expired(weak) } else { @cache.object(weak) == number }
   }
 
-  // Half of rule 4. Each object is either in the counter, or has been handed back once.
+  // Rule 4. Each object is either in the counter, or has been handed back once.
   claim every number: Int {
     @freed.count_of(number) + @cache.count_of(number) == Int(0 <= number < @weaks.size)
   }
 
-  // Rule 7. While every core is parked, each object that's left is held.
+  // Rule 4. While every core is parked, each object that's left is held.
   claim if @cache.is_idle() {
     every weak: Weak<Int> {
       if @cache.has(weak) {
@@ -41,7 +41,7 @@ pub type Program {
     }
   }
 
-  // Rule 9. Once every core has flushed its changes, each total is the number of references.
+  // Rule 8. Once every core has flushed its changes, each total is the number of references.
   claim if every core in 0..@cache.cores() { @cache.has_nothing_pending(core) } {
     every weak: Weak<Int> {
       if @cache.shared_total(weak) is some(total) {
@@ -50,7 +50,7 @@ pub type Program {
     }
   }
 
-  // Rule 10. It keeps no more full-sized tables than the most cores that have been awake at once.
+  // Rule 9. It keeps no more full-sized tables than the most cores that have been awake at once.
   claim @cache.full_sized_tables() <= @most_awake and @cache.awake_cores() <= @most_awake
   claim every method { @most_awake == max(old @most_awake, @cache.awake_cores()) }
 
@@ -175,7 +175,7 @@ pub fn Program.make(edit self, call: Call) {
     }
   }
 
-  // Rule 8. On a core whose table is at least half zeros, no call that may have to make room
+  // Rule 7. On a core whose table is at least half zeros, no call that may have to make room
   // changes the number in any shared total.
   claim if call.noting_core() is some(core) and (old @cache).is_half_zeros(core) {
     every weak: Weak<Int> { @cache.shared_total(weak) == (old @cache).shared_total(weak) }

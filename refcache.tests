@@ -173,6 +173,19 @@ test "lookups of a candidate restart its review, with one shared write between t
   expect cache.flush_all() == ["Algebra"]
 }
 
+test "watching disturbs nothing" {
+  var cache = Refcache<Text>.new(1)
+  a = cache.insert_unheld("A")
+  expect cache.flush(0) == []
+  for _ in 0..100 {
+    expect cache.has(a) and cache.shared_total(a) == 0
+    expect cache.candidates() == 1 and cache.waiting_for() == [0]
+  }
+
+  expect cache.flush(0) == ["A"]
+  expect cache.round() == 3 and cache.shared_writes == 1
+}
+
 test "a freed object stays gone when another takes its place" {
   var cache = Refcache<Text>.new(2)
   algebra = cache.insert_unheld("Algebra")

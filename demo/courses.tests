@@ -100,6 +100,53 @@ test "a course is held until the stop, which wakes the core that took it" {
   expect registry.close() == []
 }
 
+test "a request that runs out of time while it waits keeps its course until it ends" {
+  var registry = Registry.new(1)
+  with Courses = edit registry {
+    first = Courses.insert("A")
+    a = first.weak()
+    expect serve(() => tasks.limit_waits(1ms, () => {
+      hold = Courses.find(0, a) else panic("A is held")
+      start = Clock.monotonic()
+      expect tasks.sleep(10s) == :timed_out and Clock.monotonic() - start < 1s
+      expect Courses.name(hold) == "A"
+    })) == :returns
+
+    Courses.release(0, first)
+    expect Courses.park(0) == ["A"]
+  }
+
+  expect registry.close() == []
+}
+
+test "a request whose helper panics gives back its helpers' courses too" {
+  faulty_helper = each(0..3)
+  sim.allow_panics(1)
+  var registry = Registry.new(1)
+  with Courses = edit registry {
+    first = Courses.insert("A")
+    a = first.weak()
+    expect serve(() => {
+      hold = Courses.find(0, a) else panic("A is held")
+      expect Courses.name(hold) == "A"
+      tasks.each_index(3, helper => {
+        helpers_hold = Courses.find(0, a) else panic("A is held")
+        expect Courses.name(helpers_hold) == "A"
+
+        // All three hold A, and the other two are still asleep, when the faulty one panics.
+        _ = tasks.sleep(if helper == faulty_helper { 1ms } else { 10s })
+        if helper == faulty_helper { end_request(:panics) }
+      })
+    }) == :panics
+
+    expect Courses.find.calls.size == 4 and Courses.flush(0) == []
+    Courses.release(0, first)
+    expect Courses.park(0) == ["A"]
+  }
+
+  expect registry.close() == []
+}
+
 test "a cleanup that runs again leaves a later request's reference alone" {
   var registry = Registry.new(1)
   with Courses = edit registry {

@@ -6,6 +6,18 @@ import tasks
 
 type Course { name: Text, prerequisite: Ref<Course>? }
 
+// Closes a counter, gives up the references in its courses, and returns their names in order.
+fn close_courses(take cache: Refcache<Course>) -> List<Text> {
+  var names = List<Text>()
+  for course in take cache.close() {
+    Course { name, prerequisite } = take course
+    names.push(name)
+    if take prerequisite is some(ref) { ref.forget() }
+  }
+
+  names.sorted()
+}
+
 test "objects can hold references, which the caller releases as each is freed" {
   var cache = Refcache<Course>.new(2), freed = List<Text>()
   algebra = cache.insert(Course { name: "Algebra", prerequisite: none })
@@ -34,10 +46,19 @@ test "a lookup takes another reference from one that's inside an object" {
 
   cache.release(0, ref)
   cache.release(0, calculus)
-  for course in take cache.close() {
-    Course { prerequisite, .. } = take course
-    if take prerequisite is some(left) { left.forget() }
-  }
+  expect close_courses(cache) == ["Algebra", "Calculus"]
+}
+
+test "a cycle stays until the end" {
+  var cache = Refcache<Course>.new(1)
+  a = cache.insert(Course { name: "A", prerequisite: none })
+  b = cache.insert(Course { name: "B", prerequisite: cache.acquire(0, a) })
+  if replace(edit cache.get(a).prerequisite, b) is not none { panic("A had no prerequisite") }
+  cache.release(0, a)
+
+  for _ in take cache.park(0) { panic("each course holds the other") }
+  expect cache.size() == 2 and cache.candidates() == 0
+  expect close_courses(cache) == ["A", "B"]
 }
 
 test "a reference that's held outside a task can be released after that task panics" {
@@ -73,6 +94,14 @@ test "weak references can be copied, compared and used as keys" {
   expect weak != botany.weak() and Set.of([weak, botany.weak(), weak]).size == 2
   cache.release(0, algebra)
   cache.release(0, botany)
+}
+
+test "a counter needs a core and a table" {
+  (cores, table_size) = each((0, 64), (1, 0))
+  sim.allow_panics(1)
+  expect tasks.isolated(() => {
+    _ = Refcache<Text>.new(cores, table_size)
+  }) fails tasks.StopReport { reason: :panic, .. }
 }
 
 type CallOnCore = acquire | release | lookup | flush | park | is_parked

@@ -51,6 +51,16 @@ test "a lookup wakes a core only if it finds its object" {
   expect cache.is_parked(1)
 }
 
+test "inserting and editing wake no core" {
+  var cache = Refcache<Text>.new(1)
+  expect cache.park(0) == [] and cache.round() == 3
+  ref = cache.insert("A")
+  cache.get(ref).add(" II")
+  expect cache.is_parked(0) and cache.round() == 3 and cache.waiting_for() == []
+  expect cache.close() == ["A II"]
+  ref.forget()
+}
+
 test "the round in which a core parked doesn't wait for it again" {
   var cache = Refcache<Text>.new(3)
   first = cache.insert("A")

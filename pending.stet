@@ -10,7 +10,7 @@ const fibonacci_multiplier: u64 = 0x9e37_79b9_7f4a_7c15
 pub data Entry { object: Int, change: Int }
 
 // What `add` did with an object's entry.
-pub type Outcome = updated | created | full
+pub type Outcome = updated | created | refused
 
 const empty = Entry { object: no_object, change: 0 }
 
@@ -54,20 +54,29 @@ pub fn Pending.new(capacity: Size) -> Pending {
   Pending { buckets, hash_shift: u8(64 - bits), used_buckets: [], capacity, ages: proof_only(ages) }
 }
 
-// Returns the smallest table there is, which is always full.
-pub fn Pending.without_room() -> Pending {
+// Returns a stand-in for a table, which takes almost no memory and refuses every change.
+pub fn Pending.placeholder() -> Pending {
   claim result.capacity == 0 and result.size() == 0
   claim every object: Size { not result.has(object) and result.change_to(object) == 0 }
 
-  buckets = List.filled(2, empty)
-  Pending { buckets, hash_shift: 63, used_buckets: [], capacity: 0, ages: proof_only([0, 0]) }
+  // `add` searches it like any table, and a search starts at the top bits of a hash. A u64 can't be
+  // shifted by 64, so the fewest is one bit, which chooses between two buckets.
+  bits = 1
+  buckets = List.filled(1 << bits, empty)
+  Pending {
+    buckets,
+    hash_shift: u8(64 - bits),
+    used_buckets: [],
+    capacity: 0,
+    ages: proof_only([0, 0]),
+  }
 }
 
-// Adds to an object's pending change. If that needs a new entry and the table is full, it changes
-// nothing. An entry stays even if its change comes to zero (see `Total.add`).
+// Adds to an object's pending change. If that needs a new entry and the table is at its capacity,
+// it's refused, and nothing changes. An entry stays even if it comes to zero (see `Total.add`).
 pub inline fn Pending.add(edit self, object: Size, change: Int) -> Outcome {
-  claim (result is not :full) == ((old self).has(object) or (old self).size() < @capacity)
-  claim if result is not :full {
+  claim (result is not :refused) == ((old self).has(object) or (old self).size() < @capacity)
+  claim if result is not :refused {
     @has(object) and @change_to(object) == (old self).change_to(object) + change
   } else {
     identical(self, old self)
@@ -100,7 +109,7 @@ pub inline fn Pending.add(edit self, object: Size, change: Int) -> Outcome {
     at = (at + 1) & (@buckets.size - 1)
   }
 
-  if @used_buckets.size == @capacity { return :full }
+  if @used_buckets.size == @capacity { return :refused }
   @buckets[at] = Entry { object, change }
   @ages = proof_only(@ages.with_item_at(at, @used_buckets.size))
   @used_buckets.push(at)

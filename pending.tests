@@ -8,13 +8,13 @@ test "changes to one object add up, and stay even if they cancel out" {
 test "a full table refuses only a new object" {
   var table = Pending.new(2)
   expect table.add(0, 1) == :created and table.add(1, 1) == :created
-  expect table.add(2, 1) == :full
+  expect table.add(2, 1) == :refused
   expect table.add(0, 1) == :updated
 }
 
-test "a table without room refuses every object" (object: Size) {
-  var table = Pending.without_room()
-  expect table.add(object, 1) == :full and table.pop() is none
+test "a placeholder refuses every object" (object: Size) {
+  var table = Pending.placeholder()
+  expect table.add(object, 1) == :refused and table.pop() is none
 }
 
 // Objects whose searches all start at the last bucket of a table of four.
@@ -33,7 +33,7 @@ test "objects that share the last bucket wrap around, and all fit" {
   var table = Pending.new(4)
   colliding = colliding_objects()
   for _ in 0..3 {
-    for object in colliding[..4] { expect table.add(object, 1) != :full }
+    for object in colliding[..4] { expect table.add(object, 1) != :refused }
   }
 
   for object in reverse colliding[..4] { expect table.pop() == Entry { object, change: 3 } }
@@ -72,7 +72,7 @@ fn add_to_both(edit table: Pending, edit model: List<Entry>, object: Size, chang
     model[at].change += change
   } else {
     has_room = model.size < table.capacity
-    expect table.add(object, change) == if has_room { :created } else { :full }
+    expect table.add(object, change) == if has_room { :created } else { :refused }
     if has_room { model.push(Entry { object, change }) }
   }
 }

@@ -5,8 +5,8 @@
 // nothing disturbed that zero. The scheme is Refcache, from "RadixVM: Scalable address spaces for
 // multithreaded applications" (Clements, Kaashoek and Zeldovich, 2013).
 //
-// A core that goes idle can park. Its table is then empty, so no round has to wait for it, and
-// another core can have the table. It wakes as it notes its next change.
+// A core that goes idle can park. It then has nothing pending, so no round has to wait for it. It
+// leaves its table for another core, and keeps a placeholder. It wakes as it notes its next change.
 
 pub module
 
@@ -38,7 +38,7 @@ type Slot<T: Owned + Any> { generation: Int, total: Total, value: T? }
 // Cores are numbered from 0. It's a caller's mistake, and a panic, to name one that isn't there.
 // It can't be copied, since the copy would accept this one's Refs without having counted them.
 pub unique type Refcache<T: Owned + Any> {
-  tables: List<Pending>,        // One for each core. A parked core's has no room.
+  tables: List<Pending>,        // One for each core. A parked core has a placeholder.
   spare_tables: List<Pending>,  // Those that cores gave up as they parked.
   table_capacity: Size,
   rounds: Rounds,
@@ -58,7 +58,7 @@ pub unique type Refcache<T: Owned + Any> {
   claim every table in @spare_tables { table.capacity == @table_capacity and table.is_empty() }
   claim @first_generation >= 0 and @first_generation % 2 == 0
 
-  // A parked core has nothing pending, and an awake one has a table of the full size.
+  // A parked core has an empty placeholder, and an awake one has a table of the full size.
   claim every core, table in @tables {
     if @rounds.cores[core].is_parked {
       table.capacity == 0 and table.is_empty()
@@ -145,7 +145,7 @@ pub fn Refcache.add_core(edit self) -> Int {
   claim identical(@tables[..result], old @tables) and @has_same_totals(old self)
   claim if (old self).is_valid() { @is_valid() and @has_same_references(old self) }
 
-  @tables.push(Pending.without_room())
+  @tables.push(Pending.placeholder())
   @rounds.add_core()
   @cores() - 1
 }
@@ -373,7 +373,7 @@ pub fn Refcache.park(edit self, core: Int) -> List<T> {
   var freed = @flush(core)
   spec flushed = self
   @rounds.park(core)
-  @spare_tables.push(replace(edit @tables[core], Pending.without_room()))
+  @spare_tables.push(replace(edit @tables[core], Pending.placeholder()))
   prove every index: Size {
     pending_sum(@tables, index) == pending_sum(flushed.tables, index)
   }
@@ -475,27 +475,29 @@ inline fn Refcache.record(edit self, core: Int, index: Size, change: Int) {
 
   claim if (old self).is_valid() and (old self).may_record(index, change) { @is_valid() }
 
-  // A parked core's table has no room, so the usual call needn't ask whether the core is awake.
-  if @tables[core].add(index, change) is :full { @make_room_and_record(core, index, change) }
+  // A parked core's placeholder refuses it too, so the usual call needn't ask if the core is awake.
+  if @tables[core].add(index, change) is :refused { @record_refused(core, index, change) }
+}
+
+// Records a change that was refused, by waking the core or else by making room in its full table.
+// It isn't inline, since that would slow the calls that don't come here.
+fn Refcache.record_refused(edit self, core: Int, index: Size, change: Int) {
+  proved require 0 <= core < @cores()
+
+  if @is_parked(core) { @wake(core) } else { @make_room(core) }
+  if @tables[core].add(index, change) is :refused { panic("the core's table now has room") }
 }
 
 // Making room doesn't count as a flush, so it never frees an object. Either way it clears at least
 // half of the table, so a large one costs no more steps for each call than a small one.
-fn Refcache.make_room_and_record(edit self, core: Int, index: Size, change: Int) {
-  proved require 0 <= core < @cores()
+inline fn Refcache.make_room(edit self, core: Int) {
+  proved require 0 <= core < @cores() and not @is_parked(core)
 
-  if @is_parked(core) {
-    @wake(core)
-  } else if @tables[core].is_half_zeros() {
-    @drop_zeros(core)
-  } else {
-    @empty_table(core)
-  }
-
-  if @tables[core].add(index, change) is :full { panic("room has just been made") }
+  if @tables[core].is_half_zeros() { @drop_zeros(core) } else { @empty_table(core) }
 }
 
-// A spare table is already empty, so taking one costs the same at any size.
+// Gives a parked core a table in place of its placeholder, and tells the round. A spare table is
+// already empty, so taking one costs the same at any size.
 fn Refcache.wake(edit self, core: Int) {
   proved require 0 <= core < @cores() and @is_parked(core)
   claim @leaves_other_tables(core, old self) and @has_woken(core, old self)

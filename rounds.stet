@@ -90,11 +90,10 @@ pub fn Rounds.park(edit self, core: Int) {
   @awake_cores -= 1
 }
 
-// Wakes a core if it's parked. The round then waits for it, unless it has already flushed in it.
+// Wakes a parked core. The round then waits for it, unless it has already flushed in it.
 pub inline fn Rounds.wake(edit self, core: Int) {
-  require 0 <= core < @cores.size
+  require 0 <= core < @cores.size, @cores[core].is_parked
 
-  if not @cores[core].is_parked { return }
   @cores[core].is_parked = false
   @awake_cores += 1
   if @cores[core].holds_up(@current) { @cores_to_flush += 1 }

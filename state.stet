@@ -85,17 +85,18 @@ pub spec fn Refcache.deadline(self, weak: Weak<T>) -> Int {
   }
 }
 
-// How many objects each core's table has room for when it's empty.
+// How many entries fit in a full-sized table.
 pub spec fn Refcache.table_size(self) -> Int { @table_capacity }
 
-// How many tables it keeps that have room for any object.
+// How many tables it keeps, in use or spare. Parked cores' placeholders don't count.
 pub spec fn Refcache.full_sized_tables(self) -> Int {
   @tables.count(table => table.capacity > 0) + @spare_tables.size
 }
 
 pub spec fn Refcache.awake_cores(self) -> Int { @rounds.cores.count(core => not core.is_parked) }
 
-// How many more objects a core's table has room for, or will have as the core wakes.
+// How many more objects a core can touch before it has to make room. A parked core has room for a
+// whole table's worth, since it wakes with an empty one.
 pub spec fn Refcache.room(self, core: Int) -> Int {
   if @tables.get(core) is some(table) { @table_size() - table.size() } else { 0 }
 }

@@ -87,26 +87,10 @@ pub inline fn Pending.add(edit self, object: Size, change: Int) -> Outcome {
   claim @capacity == old @capacity and @is_same_apart_from(object, old self)
   claim terminates
 
-  var at = Int((u64(object) *% fibonacci_multiplier) >> @hash_shift)
-  spec start = at
-
-  // Some bucket is empty, so the search ends there at the latest.
-  spec gap = @buckets.find_where(bucket => bucket.object < 0) else 0
-  loop {
-    decreases if at <= gap { gap - at } else { gap + @buckets.size - at }
-    invariant every passed, other in @buckets {
-      if is_passed(start, passed, at) { other.object >= 0 and other.object != object }
-    }
-
-    edit bucket = @buckets[at]
-    if bucket.object == object {
-      bucket.change += change
-      return :updated
-    }
-
-    if bucket.object == no_object { break }
-    proof wraps_around(at, 64 - @hash_shift)
-    at = (at + 1) & (@buckets.size - 1)
+  at = search(@buckets, @hash_shift, object)
+  if @buckets[at].object == object {
+    @buckets[at].change += change
+    return :updated
   }
 
   if @used_buckets.size == @capacity { return :refused }
@@ -206,7 +190,7 @@ pub inline fn Pending.drop_zeros(edit self, on_drop: fn(Int)) {
 
     prove every other in @buckets { other.object != entry.object }
     prove @buckets[gap].object == no_object
-    at = first_empty_bucket(@buckets, @hash_shift, entry.object)
+    at = search(@buckets, @hash_shift, entry.object)
     prove at == gap or is_passed(home(entry.object, @hash_shift), at, gap)
     @buckets[at] = entry
     @ages = proof_only(@ages.with_item_at(at, kept))
@@ -217,20 +201,22 @@ pub inline fn Pending.drop_zeros(edit self, on_drop: fn(Int)) {
   @used_buckets.truncate(kept)
 }
 
-// Returns the first empty bucket that a search for an object comes to.
-fn first_empty_bucket(buckets: [Entry], hash_shift: u8, object: Size) -> Size {
+// Returns the bucket that has an object's entry, or else the empty one where that entry would go.
+inline fn search(buckets: [Entry], hash_shift: u8, object: Size) -> Size {
   proved require 1 <= hash_shift < 64 and buckets.size == 1 << (64 - hash_shift)
   proved require any bucket in buckets { bucket.object == no_object }
-  claim result < buckets.size and buckets[result].object == no_object
+  claim result < buckets.size and ends_search(buckets[result], object)
   claim every passed, other in buckets {
-    if is_passed(home(object, hash_shift), passed, result) { other.object != no_object }
+    if is_passed(home(object, hash_shift), passed, result) { not ends_search(other, object) }
   }
 
   claim terminates
 
   var at = Int((u64(object) *% fibonacci_multiplier) >> hash_shift)
+
+  // Some bucket is empty, so the search ends there at the latest.
   spec gap = buckets.find_where(bucket => bucket.object == no_object) else 0
-  while buckets[at].object != no_object {
+  while buckets[at].object != object and buckets[at].object != no_object {
     decreases if at <= gap { gap - at } else { gap + buckets.size - at }
 
     proof wraps_around(at, 64 - hash_shift)
@@ -238,6 +224,10 @@ fn first_empty_bucket(buckets: [Entry], hash_shift: u8, object: Size) -> Size {
   }
 
   at
+}
+
+spec fn ends_search(bucket: Entry, object: Int) -> Bool {
+  bucket.object == object or bucket.object == no_object
 }
 
 // The bucket where the search for an object starts.

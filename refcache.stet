@@ -142,7 +142,7 @@ pub fn Refcache.cores(self) -> Size { @tables.size }
 pub fn Refcache.add_core(edit self) -> Int {
   claim result == old @cores() and @cores() == result + 1
   claim @is_parked(result) and not @has_flushed(result) and @room(result) == @table_size()
-  claim identical(@tables[..result], old @tables) and @has_same_totals(old self)
+  claim identical(@tables[..result], old @tables) and @has_only_changed_cores(old self)
   claim if (old self).is_valid() { @is_valid() and @has_same_references(old self) }
 
   @tables.push(Pending.placeholder())
@@ -215,7 +215,7 @@ pub fn Refcache.get(self, ref: Ref<T>) -> edit T {
 // Takes another reference to an object, on this core, and wakes the core if it's parked.
 pub inline fn Refcache.acquire(edit self, core: Int, ref: Ref<T>) -> Ref<T> {
   require 0 <= core < @cores()
-  claim @leaves_other_tables(core, old self) and @has_woken(core, old self)
+  claim @leaves_other_tables(core, old self) and @has_woken_only(core, old self)
   claim result.weak() == ref.weak()
   claim if (old self).is_valid() and (old self).references(ref.weak()) >= 1 {
     @is_valid() and every weak: Weak<T> {
@@ -224,7 +224,7 @@ pub inline fn Refcache.acquire(edit self, core: Int, ref: Ref<T>) -> Ref<T> {
   }
 
   claim if (old self).has_room_for(core, ref.weak()) {
-    @has_same_totals(old self) and @has_only_noted(core, ref.index, old self)
+    @has_only_changed_cores(old self) and @has_only_noted(core, ref.index, old self)
   } else {
     @has_made_room(core, ref.weak(), old self)
   }
@@ -238,7 +238,7 @@ pub inline fn Refcache.acquire(edit self, core: Int, ref: Ref<T>) -> Ref<T> {
 // took it.
 pub inline fn Refcache.release(edit self, core: Int, take ref: Ref<T>) {
   require 0 <= core < @cores()
-  claim @leaves_other_tables(core, old self) and @has_woken(core, old self)
+  claim @leaves_other_tables(core, old self) and @has_woken_only(core, old self)
   claim if (old self).is_valid() and (old self).references(ref.weak()) >= 1 {
     @is_valid() and every weak: Weak<T> {
       @references(weak) == (old self).references(weak) - Int(weak == ref.weak())
@@ -246,7 +246,7 @@ pub inline fn Refcache.release(edit self, core: Int, take ref: Ref<T>) {
   }
 
   claim if (old self).has_room_for(core, ref.weak()) {
-    @has_same_totals(old self) and @has_only_noted(core, ref.index, old self)
+    @has_only_changed_cores(old self) and @has_only_noted(core, ref.index, old self)
   } else {
     @has_made_room(core, ref.weak(), old self)
   }
@@ -262,7 +262,7 @@ pub inline fn Refcache.release(edit self, core: Int, take ref: Ref<T>) {
 pub inline fn Refcache.lookup(edit self, core: Int, weak: Weak<T>) -> Lookup<T> {
   require 0 <= core < @cores()
   claim @leaves_other_tables(core, old self)
-  claim if result is :gone { identical(self, old self) } else { @has_woken(core, old self) }
+  claim if result is :gone { identical(self, old self) } else { @has_woken_only(core, old self) }
   claim not @is_quiet(weak)
   claim if result is :found(ref) { ref.weak() == weak and @has(weak) } else { not @has(weak) }
   claim if (old self).is_valid() {
@@ -277,7 +277,7 @@ pub inline fn Refcache.lookup(edit self, core: Int, weak: Weak<T>) -> Lookup<T> 
     if (old self).is_quiet(weak) {
       @shared_writes == old @shared_writes + 1
     } else {
-      @has_same_totals(old self)
+      @has_only_changed_cores(old self)
     }
   }
 
@@ -449,7 +449,7 @@ fn Refcache.check_owner(self, ref: Ref<T>) {
 }
 
 inline fn Refcache.record(edit self, core: Int, index: Size, change: Int) {
-  claim @leaves_other_tables(core, old self) and @has_woken(core, old self)
+  claim @leaves_other_tables(core, old self) and @has_woken_only(core, old self)
   claim @has_same_objects(old self) and @has_handed_back([], old self)
   claim @full_sized_tables() <= max((old self).full_sized_tables(), @awake_cores())
   claim every other in 0..@slots.size {
@@ -463,7 +463,7 @@ inline fn Refcache.record(edit self, core: Int, index: Size, change: Int) {
   }
 
   claim if (old self).room(core) > 0 or (old @tables)[core].has(index) {
-    @has_same_totals(old self) and @has_only_noted(core, index, old self)
+    @has_only_changed_cores(old self) and @has_only_noted(core, index, old self)
   } else if (old self).is_half_zeros(core) {
     (every other, slot in @slots { slot.total.count == (old @slots)[other].total.count })
       and every other: Size {
@@ -500,8 +500,8 @@ inline fn Refcache.make_room(edit self, core: Int) {
 // already empty, so taking one costs the same at any size.
 fn Refcache.wake(edit self, core: Int) {
   proved require 0 <= core < @cores() and @is_parked(core)
-  claim @leaves_other_tables(core, old self) and @has_woken(core, old self)
-  claim @has_same_totals(old self) and @tables[core].is_empty()
+  claim @leaves_other_tables(core, old self) and @has_woken_only(core, old self)
+  claim @has_only_changed_cores(old self) and @tables[core].is_empty()
   claim every index: Size {
     pending_sum(@tables, index) == pending_sum(old @tables, index)
   }
@@ -513,7 +513,7 @@ fn Refcache.wake(edit self, core: Int) {
 // A dropped entry adds nothing to its total, but still has to disturb a zero (see `Total.add`).
 fn Refcache.drop_zeros(edit self, core: Int) {
   proved require 0 <= core < @cores() and not @is_parked(core)
-  claim @has_published(core, old self) and @has_handed_back([], old self)
+  claim @has_cleared_entries(core, old self) and @has_handed_back([], old self)
   claim every index, slot in @slots { slot.total.count == (old @slots)[index].total.count }
   claim every index: Size {
     @tables[core].has(index) == ((old @tables)[core].change_to(index) != 0)
@@ -541,12 +541,12 @@ fn Refcache.drop_zeros(edit self, core: Int) {
 
 fn Refcache.empty_table(edit self, core: Int) {
   require 0 <= core < @cores()
-  claim @has_published(core, old self) and every index: Size { not @tables[core].has(index) }
+  claim @has_cleared_entries(core, old self) and every index: Size { not @tables[core].has(index) }
   claim @tables[core].size() == 0 and @has_handed_back([], old self)
 
   while @tables[core].pop() is some(entry) {
     decreases @tables[core].size()
-    invariant @has_published(core, old self) and @has_handed_back([], old self)
+    invariant @has_cleared_entries(core, old self) and @has_handed_back([], old self)
 
     match @slots[entry.object].total.add(entry.change, @rounds.current) {
       :only_read => {}

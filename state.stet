@@ -169,11 +169,20 @@ pub spec fn Refcache.has_same_parked_cores(self, before: Refcache<T>) -> Bool {
     and every core in 0..before.cores() { @is_parked(core) == before.is_parked(core) }
 }
 
-// Whether this core is awake, and that's all that the round has been told since `before`.
-pub spec fn Refcache.has_woken(self, core: Int, before: Refcache<T>) -> Bool {
-  0 <= core < @cores() == before.cores()
+// Whether the round and the spare tables are as they were, except that some cores may have woken.
+pub spec fn Refcache.has_same_round_apart_from_waking(self, before: Refcache<T>) -> Bool {
+  @cores() == before.cores()
     and @has_same_flushes(before)
-    and (before.is_parked(core) or @has_same_rounds_and_spares(before))
+    and (every core in 0..@cores() { before.is_parked(core) or not @is_parked(core) })
+    and if @has_same_parked_cores(before) {
+      identical(@rounds, before.rounds) and identical(@spare_tables, before.spare_tables)
+    }
+}
+
+// Whether this core is awake, as it may already have been, and no other has parked or woken.
+pub spec fn Refcache.has_woken_only(self, core: Int, before: Refcache<T>) -> Bool {
+  0 <= core < @cores()
+    and @has_same_round_apart_from_waking(before)
     and every other in 0..@cores() {
       @is_parked(other) == (other != core and before.is_parked(other))
     }
@@ -225,27 +234,9 @@ pub spec fn Refcache.keeps_deadlines(self, before: Refcache<T>) -> Bool {
   }
 }
 
-// Whether everything but the cores' private tables is as it was.
-pub spec fn Refcache.has_same_shared_state(self, before: Refcache<T>) -> Bool {
-  @has_same_rounds_and_spares(before) and @has_same_totals(before)
-}
-
-// Whether everything but the cores' private tables is as it was, except that some cores have woken.
-pub spec fn Refcache.has_only_woken_cores(self, before: Refcache<T>) -> Bool {
-  @cores() == before.cores()
-    and @has_same_totals(before)
-    and @has_same_flushes(before)
-    and (every core in 0..@cores() { before.is_parked(core) or not @is_parked(core) })
-    and if @has_same_parked_cores(before) { @has_same_rounds_and_spares(before) }
-}
-
-// Whether the two things that waking a core changes, besides its table, are as they were.
-spec fn Refcache.has_same_rounds_and_spares(self, before: Refcache<T>) -> Bool {
-  identical(@rounds, before.rounds) and identical(@spare_tables, before.spare_tables)
-}
-
-// Whether the objects, their totals and reviews, and the count of shared writes are as they were.
-pub spec fn Refcache.has_same_totals(self, before: Refcache<T>) -> Bool {
+// Whether nothing has changed but the cores' tables and their part in the rounds. So the objects,
+// their totals, the review queue and the count of shared writes are all as they were.
+pub spec fn Refcache.has_only_changed_cores(self, before: Refcache<T>) -> Bool {
   identical(@slots, before.slots)
     and @vacant == before.vacant
     and @review_queue == before.review_queue

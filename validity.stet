@@ -77,9 +77,9 @@ spec fn Refcache.may_record(self, index: Size, change: Int) -> Bool {
       or @slots[index].total.disturbed_in == @rounds.current)
 }
 
-// Whether all that has happened since `before` is that some of a core's entries were added to their
-// totals.
-spec fn Refcache.has_published(self, core: Int, before: Refcache<T>) -> Bool {
+// Whether all that has happened since `before` is that some of a core's entries have left its
+// table. Each was either added to its total, or dropped because it added up to zero.
+spec fn Refcache.has_cleared_entries(self, core: Int, before: Refcache<T>) -> Bool {
   0 <= core < @tables.size == before.tables.size
     and @slots.size == before.slots.size
     and identical(@rounds, before.rounds)

@@ -215,22 +215,11 @@ pub fn Refcache.get(self, ref: Ref<T>) -> edit T {
 // Takes another reference to an object, on this core, and wakes the core if it's parked.
 pub inline fn Refcache.acquire(edit self, core: Int, ref: Ref<T>) -> Ref<T> {
   require 0 <= core < @cores()
-  claim @leaves_other_tables(core, old self) and @has_woken_only(core, old self)
+  claim @has_counted(core, ref.weak(), 1, old self)
   claim result.weak() == ref.weak()
-  claim if (old self).is_valid() and (old self).references(ref.weak()) >= 1 {
-    @is_valid() and every weak: Weak<T> {
-      @references(weak) == (old self).references(weak) + Int(weak == ref.weak())
-    }
-  }
-
-  claim if (old self).has_room_for(core, ref.weak()) {
-    @has_only_changed_cores(old self) and @has_only_noted(core, ref.index, old self)
-  } else {
-    @has_made_room(core, ref.weak(), old self)
-  }
 
   @check_owner(ref)
-  @record(core, ref.index, 1)
+  @record(core, ref.weak(), 1)
   Ref { index: ref.index, generation: ref.generation }
 }
 
@@ -238,22 +227,11 @@ pub inline fn Refcache.acquire(edit self, core: Int, ref: Ref<T>) -> Ref<T> {
 // took it.
 pub inline fn Refcache.release(edit self, core: Int, take ref: Ref<T>) {
   require 0 <= core < @cores()
-  claim @leaves_other_tables(core, old self) and @has_woken_only(core, old self)
-  claim if (old self).is_valid() and (old self).references(ref.weak()) >= 1 {
-    @is_valid() and every weak: Weak<T> {
-      @references(weak) == (old self).references(weak) - Int(weak == ref.weak())
-    }
-  }
-
-  claim if (old self).has_room_for(core, ref.weak()) {
-    @has_only_changed_cores(old self) and @has_only_noted(core, ref.index, old self)
-  } else {
-    @has_made_room(core, ref.weak(), old self)
-  }
+  claim @has_counted(core, ref.weak(), -1, old self)
 
   @check_owner(ref)
-  Ref { index, .. } = take ref
-  @record(core, index, -1)
+  @record(core, ref.weak(), -1)
+  Ref { .. } = take ref
 }
 
 // Takes a reference, on this core, to an object that hasn't been freed. That revives one that's
@@ -261,18 +239,19 @@ pub inline fn Refcache.release(edit self, core: Int, take ref: Ref<T>) {
 // the object is found.
 pub inline fn Refcache.lookup(edit self, core: Int, weak: Weak<T>) -> Lookup<T> {
   require 0 <= core < @cores()
-  claim @leaves_other_tables(core, old self)
-  claim if result is :gone { identical(self, old self) } else { @has_woken_only(core, old self) }
-  claim not @is_quiet(weak)
-  claim if result is :found(ref) { ref.weak() == weak and @has(weak) } else { not @has(weak) }
-  claim if (old self).is_valid() {
-    @is_valid() and every other: Weak<T> {
-      @references(other)
-        == (old self).references(other) + Int(other == weak and result is :found(_))
-    }
+  claim if result is :found(ref) {
+    ref.weak() == weak and @has_noted(core, weak, old self)
+  } else {
+    not @has(weak) and identical(self, old self)
   }
 
-  // It writes to no total unless the object is quiet, which it then isn't.
+  // Unlike `acquire`, it needs no reference to start from.
+  claim if (old self).is_valid() and result is :found(_) {
+    @has_added_references(weak, 1, old self)
+  }
+
+  // It disturbs a quiet object, and that's its only write unless it has to make room.
+  claim not @is_quiet(weak)
   claim if (old self).is_valid() and (old self).has_room_for(core, weak) {
     if (old self).is_quiet(weak) {
       @shared_writes == old @shared_writes + 1
@@ -281,19 +260,11 @@ pub inline fn Refcache.lookup(edit self, core: Int, weak: Weak<T>) -> Lookup<T> 
     }
   }
 
-  claim if @has(weak) and (old self).has_room_for(core, weak) {
-    @has_only_noted(core, weak.index, old self)
-  }
-
-  claim if @has(weak) and not (old self).has_room_for(core, weak) {
-    @has_made_room(core, weak, old self)
-  }
-
   if not @has(weak) { return :gone }
 
   // This core may already have flushed in this round, so the review can't wait for its table.
   if @slots[weak.index].total.disturb(@rounds.current) { @shared_writes += 1 }
-  @record(core, weak.index, 1)
+  @record(core, weak, 1)
   :found(Ref { index: weak.index, generation: weak.generation })
 }
 
@@ -448,35 +419,27 @@ fn Refcache.check_owner(self, ref: Ref<T>) {
   if not @has(ref.weak()) { panic("this Ref is from another Refcache") }
 }
 
-inline fn Refcache.record(edit self, core: Int, index: Size, change: Int) {
-  claim @leaves_other_tables(core, old self) and @has_woken_only(core, old self)
-  claim @has_same_objects(old self) and @has_handed_back([], old self)
+// Notes a change to an object's count in a core's table.
+inline fn Refcache.record(edit self, core: Int, weak: Weak<T>, change: Int) {
+  proved require @has(weak)
+  claim @has_noted(core, weak, old self) and @has_handed_back([], old self)
+  claim if (old self).has_room_for(core, weak) { @has_only_changed_cores(old self) }
   claim @full_sized_tables() <= max((old self).full_sized_tables(), @awake_cores())
   claim every other in 0..@slots.size {
-    @true_count(other) == (old self).true_count(other) + if other == index { change } else { 0 }
+    @true_count(other)
+      == (old self).true_count(other) + if other == weak.index { change } else { 0 }
   }
 
   claim @tables.size == old @tables.size and every at, table in @tables {
     every other: Size {
-      if table.has(other) and other != index { (old @tables)[at].has(other) }
+      if table.has(other) and other != weak.index { (old @tables)[at].has(other) }
     }
   }
 
-  claim if (old self).room(core) > 0 or (old @tables)[core].has(index) {
-    @has_only_changed_cores(old self) and @has_only_noted(core, index, old self)
-  } else if (old self).is_half_zeros(core) {
-    (every other, slot in @slots { slot.total.count == (old @slots)[other].total.count })
-      and every other: Size {
-        @tables[core].has(other) == (other == index or (old @tables)[core].change_to(other) != 0)
-      }
-  } else {
-    every other: Size { @tables[core].has(other) == (other == index) }
-  }
-
-  claim if (old self).is_valid() and (old self).may_record(index, change) { @is_valid() }
+  claim if (old self).is_valid() and (old self).may_record(weak.index, change) { @is_valid() }
 
   // A parked core's placeholder refuses it too, so the usual call needn't ask if the core is awake.
-  if @tables[core].add(index, change) is :refused { @record_refused(core, index, change) }
+  if @tables[core].add(weak.index, change) is :refused { @record_refused(core, weak.index, change) }
 }
 
 // Records a change that was refused, by waking the core or else by making room in its full table.

@@ -105,11 +105,6 @@ pub spec fn Refcache.has_room_for(self, core: Int, weak: Weak<T>) -> Bool {
   @is_pending(core, weak) or @room(core) > 0
 }
 
-// What a core's entry for an object adds up to, which is zero if it has none.
-pub spec fn Refcache.pending_change(self, core: Int, weak: Weak<T>) -> Int {
-  if @is_pending(core, weak) { @tables[core].change_to(weak.index) } else { 0 }
-}
-
 // Whether at least half of the entries in a core's table add up to zero.
 pub spec fn Refcache.is_half_zeros(self, core: Int) -> Bool {
   @tables.get(core) is some(table) and 2 * table.zeros() >= table.size()
@@ -120,7 +115,7 @@ pub spec fn Refcache.has_nothing_pending(self, core: Int) -> Bool {
   @room(core) == @table_size() and every weak: Weak<T> { not @is_pending(core, weak) }
 }
 
-// The rest compare a Refcache with what it was before a call.
+// These compare a Refcache with what it was before a call.
 
 // Whether each object of `before` is either unchanged or freed, and those that were freed still
 // are.
@@ -148,6 +143,12 @@ pub spec fn Refcache.accounts_for(self, freed: [T], before: Refcache<T>) -> Bool
 
 pub spec fn Refcache.has_same_references(self, before: Refcache<T>) -> Bool {
   every weak: Weak<T> { @references(weak) == before.references(weak) }
+}
+
+// Whether every shared total has the number that it had, though a zero may have been disturbed.
+spec fn Refcache.has_same_shared_totals(self, before: Refcache<T>) -> Bool {
+  @slots.size == before.slots.size
+    and every index, slot in @slots { slot.total.count == before.slots[index].total.count }
 }
 
 // Whether, since `before`, no core has flushed and no object has been freed or become quiet.
@@ -243,30 +244,72 @@ pub spec fn Refcache.has_only_changed_cores(self, before: Refcache<T>) -> Bool {
     and @shared_writes == before.shared_writes
 }
 
-// Whether a core has made room since `before`, and noted a change to one object. A table that was
-// half zeros keeps just its other entries, and no total's number changes. Any other keeps nothing.
-pub spec fn Refcache.has_made_room(self, core: Int, noted: Weak<T>, before: Refcache<T>) -> Bool {
-  @is_pending(core, noted) and every weak: Weak<T> {
-    if before.is_half_zeros(core) {
-      @shared_total(weak) == before.shared_total(weak)
-        and (weak == noted or @is_pending(core, weak) == (before.pending_change(core, weak) != 0))
-    } else {
-      weak == noted or not @is_pending(core, weak)
-    }
-  }
-}
-
 // Whether every core's table but this one's is as it was.
 pub spec fn Refcache.leaves_other_tables(self, core: Int, before: Refcache<T>) -> Bool {
   @tables.size == before.tables.size
     and every other, table in @tables { other == core or identical(table, before.tables[other]) }
 }
 
-// Whether all that has changed in the tables since `before` is one core's entry for one slot.
-spec fn Refcache.has_only_noted(self, core: Int, index: Size, before: Refcache<T>) -> Bool {
-  0 <= core < @tables.size == before.tables.size
+// The rest say what calls have in common, so that each call's own claims show how it differs.
+
+// What `acquire` and `release` both do. The change is noted, with no write unless the core has to
+// make room, and the object has that many more references if the Ref was really held.
+pub spec fn Refcache.has_counted(
+  self,
+  core: Int,
+  weak: Weak<T>,
+  change: Int,
+  before: Refcache<T>,
+) -> Bool {
+  @has_noted(core, weak, before)
+    and (if before.has_room_for(core, weak) { @has_only_changed_cores(before) })
+    and if before.is_valid() and before.references(weak) >= 1 {
+      @has_added_references(weak, change, before)
+    }
+}
+
+// Whether it's still valid, and one object's references, but no other's, have changed by this much.
+pub spec fn Refcache.has_added_references(
+  self,
+  weak: Weak<T>,
+  change: Int,
+  before: Refcache<T>,
+) -> Bool {
+  @is_valid() and every other: Weak<T> {
+    @references(other) == before.references(other) + if other == weak { change } else { 0 }
+  }
+}
+
+// What taking or dropping a reference does to the cores. This one is awake, and has an entry for
+// the object, for which it made room only if it had none.
+pub spec fn Refcache.has_noted(self, core: Int, weak: Weak<T>, before: Refcache<T>) -> Bool {
+  @is_pending(core, weak)
+    and @has_same_objects(before)
     and @leaves_other_tables(core, before)
+    and @has_woken_only(core, before)
+    and if before.has_room_for(core, weak) {
+      @has_changed_one_entry(core, weak.index, before)
+    } else {
+      @has_made_room(core, weak.index, before)
+    }
+}
+
+// Whether all that has changed in a core's table is its entry for one slot.
+spec fn Refcache.has_changed_one_entry(self, core: Int, index: Size, before: Refcache<T>) -> Bool {
+  0 <= core < @tables.size == before.tables.size
     and @tables[core].is_same_apart_from(index, before.tables[core])
-    and @tables[core].has(index)
     and @room(core) == before.room(core) - Int(not before.tables[core].has(index))
+}
+
+// Whether a core has made room for an entry for one slot. A table that was half zeros keeps just
+// its other entries, and no total's number changes. Any other keeps nothing.
+spec fn Refcache.has_made_room(self, core: Int, index: Size, before: Refcache<T>) -> Bool {
+  0 <= core < @tables.size == before.tables.size
+    and if before.is_half_zeros(core) {
+      @has_same_shared_totals(before) and every other: Size {
+        @tables[core].has(other) == (other == index or before.tables[core].change_to(other) != 0)
+      }
+    } else {
+      every other: Size { @tables[core].has(other) == (other == index) }
+    }
 }

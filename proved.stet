@@ -107,6 +107,12 @@ pub fn Program.flush_all(edit self) {
 
 pub fn Program.park(edit self, core: Int) {
   @freed.append(@cache.park(core))
+
+  // An object that's still there is counted, so it can't have just been handed back.
+  prove every number, weak in @weaks {
+    if @cache.object(weak) == number { @cache.count_of(number) >= 1 and not @freed.has(number) }
+  }
+
   proof has_held_objects(@cache, @held)
 }
 

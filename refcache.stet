@@ -284,20 +284,11 @@ pub fn Refcache.shared_total(self, weak: Weak<T>) -> Int? {
 // that it freed, in no particular order. On a parked core, it does nothing.
 pub fn Refcache.flush(edit self, core: Int) -> List<T> {
   require 0 <= core < @cores()
-  claim if (old self).is_valid() { @is_valid() and @has_same_references(old self) }
-  claim @has_handed_back(result, old self) and @accounts_for(result, old self)
   claim terminates
-  claim @leaves_other_tables(core, old self)
-  claim @has_nothing_pending(core)
+  claim @has_made_flush(core, result, old self)
 
   // The round ends with the last awake core to flush in it.
   claim @round() == old @round() + Int((old self).waits_only_for(core))
-  claim if (old self).is_parked(core) {
-    identical(self, old self) and result.is_empty()
-  } else {
-    @has_counted_flush(core, old self)
-  }
-
   claim if (old self).is_valid() { @has_reviewed_once(core, old self) }
 
   if @is_parked(core) { return [] }
@@ -314,23 +305,15 @@ pub fn Refcache.flush(edit self, core: Int) -> List<T> {
 // The last core to park ends two rounds, and is handed every object that nobody holds.
 pub fn Refcache.park(edit self, core: Int) -> List<T> {
   require 0 <= core < @cores()
-  claim if (old self).is_valid() { @is_valid() and @has_same_references(old self) }
-  claim @has_handed_back(result, old self) and @accounts_for(result, old self)
   claim terminates
-  claim @leaves_other_tables(core, old self)
-  claim @has_nothing_pending(core)
+  claim @has_made_flush(core, result, old self)
   claim every other in 0..@cores() {
     @is_parked(other) == (other == core or (old self).is_parked(other))
   }
 
+  // Rounds and reviews go as in a flush, unless it's the last core to park.
   spec is_last = (old self).is_only_awake(core)
   claim @round() == old @round() + if is_last { 2 } else { Int((old self).waits_only_for(core)) }
-  claim if (old self).is_parked(core) {
-    identical(self, old self) and result.is_empty()
-  } else {
-    @has_counted_flush(core, old self)
-  }
-
   claim if (old self).is_valid() {
     if is_last {
       every weak: Weak<T> { @has(weak) == ((old self).references(weak) >= 1) }
@@ -424,6 +407,7 @@ inline fn Refcache.record(edit self, core: Int, weak: Weak<T>, change: Int) {
   proved require @has(weak)
   claim @has_noted(core, weak, old self) and @has_handed_back([], old self)
   claim if (old self).has_room_for(core, weak) { @has_only_changed_cores(old self) }
+  claim every other: Weak<T> { @is_no_quieter(other, old self) }
   claim @full_sized_tables() <= max((old self).full_sized_tables(), @awake_cores())
   claim every other in 0..@slots.size {
     @true_count(other)
@@ -477,25 +461,16 @@ fn Refcache.wake(edit self, core: Int) {
 fn Refcache.drop_zeros(edit self, core: Int) {
   proved require 0 <= core < @cores() and not @is_parked(core)
   claim @has_cleared_entries(core, old self) and @has_handed_back([], old self)
-  claim every index, slot in @slots { slot.total.count == (old @slots)[index].total.count }
+  claim @has_same_shared_totals(old self)
   claim every index: Size {
     @tables[core].has(index) == ((old @tables)[core].change_to(index) != 0)
   }
 
   @tables[core].drop_zeros(object => {
-    invariant @slots.size == old @slots.size and @has_handed_back([], old self)
-    invariant every index, slot in @slots {
-      slot.generation == (old @slots)[index].generation
-        and identical(slot.value, (old @slots)[index].value)
-        and slot.total.count == (old @slots)[index].total.count
-        and slot.total.is_queued == (old @slots)[index].total.is_queued
-        and if (old @tables)[core].has(index)
-            and not @tables[core].has(index)
-            and slot.total.count == 0 {
-              slot.total.disturbed_in == @rounds.current
-            } else {
-              identical(slot.total, (old @slots)[index].total)
-            }
+    invariant @has_same_objects(old self) and @has_handed_back([], old self)
+    invariant @has_same_shared_totals(old self) and @has_disturbed_cleared_zeros(core, old self)
+    invariant every index: Size {
+      is_candidate(@slots, index) == is_candidate(old @slots, index)
     }
 
     if @slots[object].total.disturb(@rounds.current) { @shared_writes += 1 }

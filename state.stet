@@ -313,3 +313,19 @@ spec fn Refcache.has_made_room(self, core: Int, index: Size, before: Refcache<T>
       every other: Size { @tables[core].has(other) == (other == index) }
     }
 }
+
+// What `flush` and `park` both do. The core is left with nothing pending, no reference is gained or
+// lost, and `freed` has just the objects that have left. On a parked core, nothing changes.
+pub spec fn Refcache.has_made_flush(self, core: Int, freed: [T], before: Refcache<T>) -> Bool {
+  0 <= core < before.cores()
+    and @has_nothing_pending(core)
+    and @leaves_other_tables(core, before)
+    and (if before.is_valid() { @is_valid() and @has_same_references(before) })
+    and @has_handed_back(freed, before)
+    and @accounts_for(freed, before)
+    and if before.is_parked(core) {
+      identical(self, before) and freed.is_empty()
+    } else {
+      @has_counted_flush(core, before)
+    }
+}

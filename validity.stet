@@ -81,7 +81,7 @@ spec fn Refcache.may_record(self, index: Size, change: Int) -> Bool {
 // table. Each was either added to its total, or dropped because it added up to zero.
 spec fn Refcache.has_cleared_entries(self, core: Int, before: Refcache<T>) -> Bool {
   0 <= core < @tables.size == before.tables.size
-    and @slots.size == before.slots.size
+    and @has_same_objects(before)
     and identical(@rounds, before.rounds)
     and @vacant == before.vacant
     and @tables[core].capacity == before.tables[core].capacity
@@ -89,19 +89,25 @@ spec fn Refcache.has_cleared_entries(self, core: Int, before: Refcache<T>) -> Bo
     and (every index: Size {
       if @tables[core].has(index) { before.tables[core].has(index) }
     })
-    and (every index, slot in @slots {
-      slot.generation == before.slots[index].generation
-        and identical(slot.value, before.slots[index].value)
-        and @true_count(index) == before.true_count(index)
-        and if before.tables[core].has(index) and not @tables[core].has(index) {
-          slot.total.disturbed_in == @rounds.current
-            or (slot.total.count != 0
-              and slot.total.disturbed_in == before.slots[index].total.disturbed_in)
-        } else {
-          identical(slot.total, before.slots[index].total)
-        }
-    })
+    and (every index in 0..@slots.size { @true_count(index) == before.true_count(index) })
+    and @has_disturbed_cleared_zeros(core, before)
     and if before.is_valid() { lists_candidates(@review_queue, @slots) }
+}
+
+// Whether each entry that has left a core's table has disturbed its total if that's now zero, and
+// every other total is as it was.
+spec fn Refcache.has_disturbed_cleared_zeros(self, core: Int, before: Refcache<T>) -> Bool {
+  0 <= core < @tables.size == before.tables.size
+    and @slots.size == before.slots.size
+    and every index, slot in @slots {
+      if before.tables[core].has(index) and not @tables[core].has(index) {
+        slot.total.disturbed_in == @rounds.current
+          or (slot.total.count != 0
+            and slot.total.disturbed_in == before.slots[index].total.disturbed_in)
+      } else {
+        identical(slot.total, before.slots[index].total)
+      }
+    }
 }
 
 // Whether this is what the review makes of a slot.

@@ -188,9 +188,14 @@ pub inline fn Pending.drop_zeros(edit self, on_drop: fn(Int)) {
     @buckets[gap] = empty
     if entry.change == 0 { continue }
 
+    // That was the object's only entry, so the search has to end at an empty bucket.
     prove every other in @buckets { other.object != entry.object }
+
+    // The search needs some bucket to be empty, and this names one.
     prove @buckets[gap].object == no_object
     at = search(@buckets, @hash_shift, entry.object)
+
+    // It goes no further than it did before, so it still passes only older entries.
     prove at == gap or is_passed(home(entry.object, @hash_shift), at, gap)
     @buckets[at] = entry
     @ages = proof_only(@ages.with_item_at(at, kept))

@@ -1,16 +1,12 @@
+import /tests/helpers { expect_freed_in_three_rounds, find, insert_unheld }
+
 fn expect_nothing_freed(edit cache: Refcache<Text>, flushes: [Int]) {
   for core in flushes { expect cache.flush(core) == [] }
 }
 
-fn expect_freed_in_three_rounds(edit cache: Refcache<Text>, names: [Text]) {
-  freed = cache.flush_all() + cache.flush_all() + cache.flush_all()
-  expect freed.sorted() == names
-}
-
 test "an object is freed one full round after the round in which its total came to zero" {
   var cache = Refcache<Text>.new(2)
-  algebra = cache.insert("Algebra")
-  cache.release(0, algebra)
+  cache.release(0, cache.insert("Algebra"))
   expect_nothing_freed(edit cache, [0, 1, 1])
   expect cache.round() == 2 and cache.candidates() == 1 and cache.size() == 1
   expect cache.flush(0) == ["Algebra"]
@@ -19,8 +15,7 @@ test "an object is freed one full round after the round in which its total came 
 
 test "nothing is freed while one core hasn't flushed" {
   var cache = Refcache<Text>.new(3)
-  algebra = cache.insert("Algebra")
-  cache.release(0, algebra)
+  cache.release(0, cache.insert("Algebra"))
   expect_nothing_freed(edit cache, [0, 1, 2])
   for _ in 0..100 { expect_nothing_freed(edit cache, [0, 1]) }
   expect cache.waiting_for() == [2]
@@ -138,19 +133,11 @@ test "a freed object's memory is used again" {
   expect cache.slots.size == 1
 }
 
-// Inserts an object and drops its only reference, on core 0.
-fn Refcache.insert_unheld(edit self, take value: T) -> Weak<T> {
-  ref = @insert(value)
-  weak = ref.weak()
-  @release(0, ref)
-  weak
-}
-
 test "a lookup revives a candidate, even on a core that has already flushed in its last round" {
   var cache = Refcache<Text>.new(2)
-  weak = cache.insert_unheld("Algebra")
+  weak = insert_unheld(edit cache, "Algebra")
   expect_nothing_freed(edit cache, [0, 1, 1])
-  :found(ref) = cache.lookup(1, weak) else panic("it's still under review")
+  ref = find(edit cache, 1, weak)
 
   expect_freed_in_three_rounds(edit cache, [])
   expect cache.get(ref) == "Algebra" and cache.shared_total(weak) == 1
@@ -160,14 +147,10 @@ test "a lookup revives a candidate, even on a core that has already flushed in i
 
 test "lookups of a candidate restart its review, with one shared write between them" {
   var cache = Refcache<Text>.new(2)
-  weak = cache.insert_unheld("Algebra")
+  weak = insert_unheld(edit cache, "Algebra")
   expect_nothing_freed(edit cache, [0, 1])
   writes_before = cache.shared_writes
-  for n in 0..100 {
-    :found(ref) = cache.lookup(n % 2, weak) else panic("it's still under review")
-    cache.release(n % 2, ref)
-  }
-
+  for n in 0..100 { cache.release(n % 2, find(edit cache, n % 2, weak)) }
   expect_nothing_freed(edit cache, [0, 1])
   expect cache.shared_writes == writes_before + 1
   expect cache.flush_all() == ["Algebra"]
@@ -175,7 +158,7 @@ test "lookups of a candidate restart its review, with one shared write between t
 
 test "watching disturbs nothing" {
   var cache = Refcache<Text>.new(1)
-  a = cache.insert_unheld("A")
+  a = insert_unheld(edit cache, "A")
   expect cache.flush(0) == []
   for _ in 0..100 {
     expect cache.has(a) and cache.shared_total(a) == 0
@@ -188,11 +171,11 @@ test "watching disturbs nothing" {
 
 test "a freed object stays gone when another takes its place" {
   var cache = Refcache<Text>.new(2)
-  algebra = cache.insert_unheld("Algebra")
+  algebra = insert_unheld(edit cache, "Algebra")
   expect_freed_in_three_rounds(edit cache, ["Algebra"])
   :gone = cache.lookup(0, algebra) else panic("it was freed")
 
-  botany = cache.insert_unheld("Botany")
+  botany = insert_unheld(edit cache, "Botany")
   expect botany.index == algebra.index and cache.has(botany)
   :gone = cache.lookup(0, algebra) else panic("it was freed")
   expect not cache.has(algebra) and cache.shared_total(algebra) is none

@@ -1,52 +1,13 @@
 // What a core does when it needs a new entry in a full table, as the package's users see it.
 
-import refcache { Ref, Refcache, Weak }
-
-// Inserts an object, and keeps its first reference for good.
-fn Refcache.insert_kept(edit self, take value: T) -> Weak<T> {
-  ref = @insert(value)
-  weak = ref.weak()
-  ref.forget()
-  weak
-}
-
-fn Refcache.find(edit self, core: Int, weak: Weak<T>) -> Ref<T> {
-  :found(ref) = @lookup(core, weak) else panic("it hasn't been freed")
-  ref
-}
-
-fn Refcache.visit(edit self, core: Int, ref: Ref<T>) { @release(core, @acquire(core, ref)) }
-
-// A counter with the objects A, B, C and so on, and the first reference to each.
-type Catalog { cache: Refcache<Char>, firsts: List<Ref<Char>> }
-
-fn Catalog.new(cores: Size, table_size: Size, names: Str) -> Catalog {
-  var cache = Refcache<Char>.new(cores, table_size), firsts = List<Ref<Char>>()
-  for name in names.chars { firsts.push(cache.insert(name)) }
-  Catalog { cache, firsts }
-}
-
-fn Catalog.acquire(edit self, names: Str) {
-  for name in names.bytes { @cache.acquire(0, @firsts[name - 'A']).forget() }
-}
-
-fn Catalog.visit(edit self, names: Str) {
-  for name in names.bytes { @cache.visit(0, @firsts[name - 'A']) }
-}
-
-fn Catalog.totals(self) -> List<Int> {
-  @firsts.map(ref => @cache.shared_total(ref.weak()) else panic("it's held"))
-}
-
-fn Catalog.finish(take self) {
-  for ref in take @firsts { ref.forget() }
-}
+import refcache { Ref, Refcache }
+import ./helpers { Catalog, expect_freed_in_three_rounds, find, insert_kept, insert_unheld, visit }
 
 test "a table that's mostly zeros drops them, and keeps the rest pending" {
   var catalog = Catalog.new(cores: 2, table_size: 4, names: "ABCDE")
-  catalog.acquire("A")
-  catalog.visit("BCD")
-  catalog.acquire("E")
+  catalog.acquire(0, "A")
+  catalog.visit(0, "BCD")
+  catalog.acquire(0, "E")
   expect catalog.cache.shared_writes == 0 and catalog.totals() == [1, 1, 1, 1, 1]
 
   expect catalog.cache.flush(0) == []
@@ -56,12 +17,12 @@ test "a table that's mostly zeros drops them, and keeps the rest pending" {
 
 test "exactly half is enough, and making room isn't a flush" {
   var catalog = Catalog.new(cores: 2, table_size: 4, names: "ABCDEFG")
-  catalog.acquire("AB")
-  catalog.visit("CD")
-  catalog.acquire("EF")
+  catalog.acquire(0, "AB")
+  catalog.visit(0, "CD")
+  catalog.acquire(0, "EF")
   expect catalog.cache.shared_writes == 0
 
-  catalog.acquire("G")
+  catalog.acquire(0, "G")
   expect catalog.cache.shared_writes == 4 and catalog.totals() == [2, 2, 1, 1, 2, 2, 1]
   expect catalog.cache.round() == 1 and catalog.cache.waiting_for() == [0, 1]
   catalog.finish()
@@ -69,42 +30,38 @@ test "exactly half is enough, and making room isn't a flush" {
 
 test "a table that's less than half zeros is emptied" {
   var catalog = Catalog.new(cores: 2, table_size: 3, names: "ABCD")
-  catalog.acquire("AB")
-  catalog.visit("C")
-  catalog.acquire("D")
+  catalog.acquire(0, "AB")
+  catalog.visit(0, "C")
+  catalog.acquire(0, "D")
   expect catalog.cache.shared_writes == 2 and catalog.totals() == [2, 2, 1, 1]
   catalog.finish()
 }
 
 test "a release stays pending" {
-  var cache = Refcache<Text>.new(1, table_size: 2)
-  a = cache.insert("A")
-  b = cache.insert("B")
-  c = cache.insert("C")
-  released = a.weak()
-  cache.release(0, a)
-  cache.visit(0, b)
-  cache.acquire(0, c).forget()
-  expect cache.shared_writes == 0 and cache.candidates() == 0 and cache.shared_total(released) == 1
+  var catalog = Catalog.new(cores: 1, table_size: 2, names: "ABC")
+  catalog.release(0, "A")
+  catalog.visit(0, "B")
+  catalog.acquire(0, "C")
+  expect catalog.cache.shared_writes == 0 and catalog.cache.candidates() == 0
+  expect catalog.totals() == [1, 1, 1]
 
-  expect cache.flush(0) == []
-  expect cache.flush(0) == ["A"]
-  b.forget()
-  c.forget()
+  expect catalog.cache.flush(0) == []
+  expect catalog.cache.flush(0) == ["A"]
+  catalog.finish()
 }
 
 test "lookups and releases make room too, on a core that joined" {
   var cache = Refcache<Text>.new(1, table_size: 2)
   expect cache.add_core() == 1
   a = cache.insert("A")
-  b = cache.insert_kept("B")
-  c = cache.insert_kept("C")
+  b = insert_kept(edit cache, "B")
+  c = insert_kept(edit cache, "C")
   d = cache.insert("D")
   released = d.weak()
 
   second = cache.acquire(1, a)
-  cache.release(1, cache.find(1, b))
-  cache.release(1, cache.find(1, c))
+  cache.release(1, find(edit cache, 1, b))
+  cache.release(1, find(edit cache, 1, c))
   cache.release(1, d)
   cache.release(1, second)
   expect cache.shared_writes == 0
@@ -143,30 +100,28 @@ test "a reference that two cores pass back and forth survives, though its entrie
     giver = 1 - taker
     next = cache.acquire(taker, held)
     cache.release(giver, replace(edit held, next))
-    cache.visit(giver, other)
+    visit(edit cache, giver, other)
     expect cache.flush(giver) == [] and cache.shared_total(held.weak()) == 0
   }
 
   expect cache.get(held) == "A"
   cache.release(0, held)
-  expect cache.flush_all() + cache.flush_all() + cache.flush_all() == ["A"]
+  expect_freed_in_three_rounds(edit cache, ["A"])
   other.forget()
 }
 
 test "dropping entries restarts a zero's review, with one shared write for all cores" {
   var cache = Refcache<Text>.new(2, table_size: 1)
   other = cache.insert("B")
-  first = cache.insert("A")
-  weak = first.weak()
-  cache.release(0, first)
+  weak = insert_unheld(edit cache, "A")
   expect cache.flush(0) == []
-  cache.release(0, cache.find(0, weak))  // This entry is left over as round 1 ends.
+  cache.release(0, find(edit cache, 0, weak))  // This entry is left over as round 1 ends.
   expect cache.flush(1) == [] and cache.round() == 2 and cache.shared_writes == 1
 
-  cache.visit(0, other)
+  visit(edit cache, 0, other)
   expect cache.shared_writes == 2 and cache.shared_total(weak) == 0
-  cache.release(1, cache.find(1, weak))
-  cache.visit(1, other)
+  cache.release(1, find(edit cache, 1, weak))
+  visit(edit cache, 1, other)
   expect cache.shared_writes == 2
 
   expect cache.flush_all() == []

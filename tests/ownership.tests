@@ -3,6 +3,7 @@
 import refcache { Ref, Refcache, Weak }
 import sim
 import tasks
+import ./helpers { find, insert_kept }
 
 type Course { name: Text, prerequisite: Ref<Course>? }
 
@@ -41,7 +42,7 @@ test "a lookup takes another reference from one that's inside an object" {
   algebra = cache.insert(Course { name: "Algebra", prerequisite: none })
   calculus = cache.insert(Course { name: "Calculus", prerequisite: algebra })
   weak = cache.get(calculus).prerequisite?.weak() else panic("Calculus has a prerequisite")
-  :found(ref) = cache.lookup(0, weak) else panic("Calculus holds Algebra")
+  ref = find(edit cache, 0, weak)
   expect cache.get(ref).name == "Algebra"
 
   cache.release(0, ref)
@@ -181,9 +182,7 @@ test "among many counters, no two give out the same weak reference" {
   var weaks = Set<Weak<Text>>()
   for _ in 0..2000 {
     var cache = Refcache<Text>.new(1, table_size: 1)
-    ref = cache.insert("Algebra")
-    weaks.add(ref.weak())
-    ref.forget()
+    weaks.add(insert_kept(edit cache, "Algebra"))
   }
 
   expect weaks.size == 2000

@@ -3,6 +3,7 @@
 import refcache { Refcache }
 import sim
 import tasks
+import ./helpers { Catalog, find, insert_unheld }
 
 test "rounds go on without a parked core" {
   var cache = Refcache<Text>.new(3)
@@ -34,12 +35,10 @@ test "a reference outlives the work of the core that took it" {
 test "a lookup wakes a core only if it finds its object" {
   var cache = Refcache<Text>.new(2)
   expect cache.park(1) == []
-  first = cache.insert("A")
-  weak = first.weak()
-  cache.release(0, first)
+  weak = insert_unheld(edit cache, "A")
   expect cache.flush(0) == [] and cache.round() == 2 and cache.shared_writes == 1
 
-  :found(ref) = cache.lookup(1, weak) else panic("it's still under review")
+  ref = find(edit cache, 1, weak)
   expect not cache.is_parked(1) and cache.waiting_for() == [0, 1] and cache.shared_writes == 2
   for _ in 0..2 { expect cache.flush(0) == [] }
   expect cache.round() == 2 and cache.waiting_for() == [1]
@@ -111,53 +110,34 @@ test "flushing all cores in the middle of a round leaves a parked one alone" {
 }
 
 test "a core that joins starts parked, with a table like the others'" {
-  var cache = Refcache<Text>.new(1, table_size: 2)
-  expect cache.add_core() == 1
-  expect cache.cores() == 2 and cache.is_parked(1) and cache.waiting_for() == [0]
+  var catalog = Catalog.new(cores: 1, table_size: 2, names: "ABC")
+  expect catalog.cache.add_core() == 1 and catalog.cache.cores() == 2
+  expect catalog.cache.is_parked(1) and catalog.cache.waiting_for() == [0]
 
-  a = cache.insert("A")
-  b = cache.insert("B")
-  c = cache.insert("C")
-  cache.acquire(1, a).forget()
-  cache.acquire(1, b).forget()
-  expect cache.shared_writes == 0 and cache.waiting_for() == [0, 1]
-  cache.acquire(1, c).forget()
-  expect cache.shared_writes == 2
-
-  a.forget()
-  b.forget()
-  c.forget()
+  catalog.acquire(1, "AB")
+  expect catalog.cache.shared_writes == 0 and catalog.cache.waiting_for() == [0, 1]
+  catalog.acquire(1, "C")
+  expect catalog.cache.shared_writes == 2
+  catalog.finish()
 }
 
 test "workers that overlap each have a whole table of their own" {
-  var cache = Refcache<Text>.new(1, table_size: 2)
-  expect cache.add_core() == 1 and cache.add_core() == 2
-  a = cache.insert("A")
-  b = cache.insert("B")
-  c = cache.insert("C")
-  weaks = [a.weak(), b.weak(), c.weak()]
+  var catalog = Catalog.new(cores: 1, table_size: 2, names: "ABC")
+  expect catalog.cache.add_core() == 1 and catalog.cache.add_core() == 2
+  catalog.acquire(1, "AB")
+  expect catalog.cache.park(1) == [] and catalog.cache.shared_writes == 2
 
-  cache.acquire(1, a).forget()
-  cache.acquire(1, b).forget()
-  expect cache.park(1) == [] and cache.shared_writes == 2
+  catalog.acquire(2, "AC")
+  catalog.acquire(1, "BC")
+  expect catalog.cache.shared_writes == 2 and catalog.cache.waiting_for() == [0, 2]
+  expect catalog.totals() == [2, 2, 1]
 
-  cache.acquire(2, a).forget()
-  cache.acquire(2, c).forget()
-  cache.acquire(1, b).forget()
-  cache.acquire(1, c).forget()
-  expect cache.shared_writes == 2 and cache.waiting_for() == [0, 2]
-  expect weaks.filter_map(weak => cache.shared_total(weak)) == [2, 2, 1]
+  catalog.acquire(1, "A")
+  expect catalog.cache.shared_writes == 4 and catalog.totals() == [2, 3, 2]
 
-  cache.acquire(1, a).forget()
-  expect cache.shared_writes == 4
-  expect weaks.filter_map(weak => cache.shared_total(weak)) == [2, 3, 2]
-
-  expect cache.park(2) + cache.park(1) == [] and cache.shared_writes == 7 and cache.round() == 1
-  expect weaks.filter_map(weak => cache.shared_total(weak)) == [4, 3, 3]
-
-  a.forget()
-  b.forget()
-  c.forget()
+  expect catalog.cache.park(2) + catalog.cache.park(1) == [] and catalog.cache.round() == 1
+  expect catalog.cache.shared_writes == 7 and catalog.totals() == [4, 3, 3]
+  catalog.finish()
 }
 
 test "the core after the last to join isn't there" {

@@ -1,4 +1,4 @@
-import /tests/helpers { expect_freed_in_three_rounds, find, insert_unheld }
+import /tests/helpers { expect_freed_in_three_rounds, find, insert_unheld, visit }
 
 fn expect_nothing_freed(edit cache: Refcache<Text>, flushes: [Int]) {
   for core in flushes { expect cache.flush(core) == [] }
@@ -50,23 +50,30 @@ test "a total of zero isn't believed while another core has a reference pending"
 }
 
 test "a reference that two cores pass back and forth survives, though its total never leaves zero" {
-  var cache = Refcache<Text>.new(2)
+  drops_entries = each(false, true)
+  var cache = Refcache<Text>.new(2, table_size: if drops_entries { 1 } else { 64 })
+  other = cache.insert("Botany")
   first = cache.insert("Algebra")
   var held = cache.acquire(1, first)
   cache.release(0, first)
   expect_nothing_freed(edit cache, [0])
 
-  // One core's +1 is always pending, and it's canceled by a -1 just before that core flushes.
+  // One core's +1 is always pending, and it's canceled by a -1 just before that core flushes. The
+  // entry is then either flushed, or dropped first to make room for another.
   for turn in 0..20 {
     taker = turn % 2
+    giver = 1 - taker
     next = cache.acquire(taker, held)
-    cache.release(1 - taker, replace(edit held, next))
-    expect_nothing_freed(edit cache, [1 - taker])
+    cache.release(giver, replace(edit held, next))
+    if drops_entries { visit(edit cache, giver, other) }
+    expect_nothing_freed(edit cache, [giver])
     expect cache.shared_total(held.weak()) == 0
   }
 
+  expect cache.get(held) == "Algebra"
   cache.release(0, held)
   expect_freed_in_three_rounds(edit cache, ["Algebra"])
+  other.forget()
 }
 
 test "a total that rises and falls back restarts the review" {

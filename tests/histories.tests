@@ -96,31 +96,17 @@ fn World.lookup(edit self, core: Int, id: Int) {
 }
 
 fn World.flush(edit self, core: Int) {
-  for edit history in @histories { history.flushed_since_last_use.add(core) }
-  freed = @cache.flush(core)
-  @judge_freed(freed)
-  expect freed.sorted() == @plain.flush(core).sorted()
+  @judge_flush([core], @cache.flush(core), @plain.flush(core))
 }
 
-fn World.flush_all(edit self) {
-  for core in 0..@cache.cores() {
-    for edit history in @histories { history.flushed_since_last_use.add(core) }
-  }
+fn World.park(edit self, core: Int) { @judge_flush([core], @cache.park(core), @plain.park(core)) }
 
-  freed = @cache.flush_all()
-  @judge_freed(freed)
-  expect freed.sorted() == @plain.flush_all().sorted()
+fn World.flush_all(edit self) {
+  @judge_flush(List.filled_by(@cache.cores(), core => core), @cache.flush_all(), @plain.flush_all())
   for id, history in @histories {
     if history.is_freed { continue }
     expect @cache.shared_total(history.weak) == @holders.count(holder => holder.id == id)
   }
-}
-
-fn World.park(edit self, core: Int) {
-  for edit history in @histories { history.flushed_since_last_use.add(core) }
-  freed = @cache.park(core)
-  @judge_freed(freed)
-  expect freed.sorted() == @plain.park(core).sorted()
 }
 
 fn World.add_core(edit self) {
@@ -129,13 +115,17 @@ fn World.add_core(edit self) {
   for edit history in @histories { history.flushed_since_last_use.add(core) }
 }
 
-fn World.judge_freed(edit self, freed: [Int]) {
+// Notes that these cores have flushed, and checks what the package freed as they did.
+fn World.judge_flush(edit self, cores: [Int], freed: [Int], freed_by_plain: [Int]) {
+  for edit history in @histories { history.flushed_since_last_use.extend(cores) }
   for id in freed {
     for holder in @holders { expect holder.id != id }
     expect not @histories[id].is_freed
     expect @histories[id].flushed_since_last_use.size == @cache.cores()
     @histories[id].is_freed = true
   }
+
+  expect freed.sorted() == freed_by_plain.sorted()
 }
 
 // Drops every reference. Three rounds later, nothing may be left.

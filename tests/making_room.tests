@@ -1,7 +1,7 @@
 // What a core does when it needs a new entry in a full table, as the package's users see it.
 
 import refcache { Ref, Refcache }
-import ./helpers { Catalog, expect_freed_in_three_rounds, find, insert_kept, insert_unheld, visit }
+import ./helpers { Catalog, find, insert_kept, insert_unheld, visit }
 
 test "a table that's mostly zeros drops them, and keeps the rest pending" {
   var catalog = Catalog.new(cores: 2, table_size: 4, names: "ABCDE")
@@ -83,31 +83,6 @@ test "a long tail of short visits makes no shared writes" {
   expect cache.flush(0) == [] and cache.shared_writes == 0
   expect firsts.all(first => cache.shared_total(first.weak()) == 1)
   for first in take firsts { first.forget() }
-}
-
-test "a reference that two cores pass back and forth survives, though its entries are dropped" {
-  var cache = Refcache<Text>.new(2, table_size: 1)
-  other = cache.insert("B")
-  first = cache.insert("A")
-  var held = cache.acquire(1, first)
-  cache.release(0, first)
-  expect cache.flush(0) == []
-
-  // The total stays at zero. Each core's entry cancels out, and is dropped before that core
-  // flushes.
-  for turn in 0..20 {
-    taker = turn % 2
-    giver = 1 - taker
-    next = cache.acquire(taker, held)
-    cache.release(giver, replace(edit held, next))
-    visit(edit cache, giver, other)
-    expect cache.flush(giver) == [] and cache.shared_total(held.weak()) == 0
-  }
-
-  expect cache.get(held) == "A"
-  cache.release(0, held)
-  expect_freed_in_three_rounds(edit cache, ["A"])
-  other.forget()
 }
 
 test "dropping entries restarts a zero's review, with one shared write for all cores" {

@@ -110,9 +110,11 @@ type CallOnCore = acquire | release | lookup | flush | park | is_parked
 test "naming a core that isn't there is a panic" {
   core = each(-1, 2)
   call = each(CallOnCore.all)
+  has_joined = each(false, true)  // Whether core 1 joined, or was there from the start.
   sim.allow_panics(1)
   expect tasks.isolated(() => {
-    var cache = Refcache<Text>.new(2)
+    var cache = Refcache<Text>.new(if has_joined { 1 } else { 2 })
+    if has_joined { _ = cache.add_core() }
     ref = cache.insert("Algebra")
     match call {
       :acquire => cache.acquire(core, ref).forget()

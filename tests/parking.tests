@@ -1,8 +1,6 @@
 // Cores that park, wake and join, as the package's users see them.
 
 import refcache { Refcache }
-import sim
-import tasks
 import ./helpers { Catalog, find, insert_unheld }
 
 test "rounds go on without a parked core" {
@@ -138,14 +136,4 @@ test "workers that overlap each have a whole table of their own" {
   expect catalog.cache.park(2) + catalog.cache.park(1) == [] and catalog.cache.round() == 1
   expect catalog.cache.shared_writes == 7 and catalog.totals() == [4, 3, 3]
   catalog.finish()
-}
-
-test "the core after the last to join isn't there" {
-  asks = each(false, true)
-  sim.allow_panics(1)
-  expect tasks.isolated(() => {
-    var cache = Refcache<Text>.new(1, table_size: 2)
-    _ = cache.add_core()
-    if asks { _ = cache.is_parked(2) } else { _ = cache.park(2) }
-  }) fails tasks.StopReport { reason: :panic, .. }
 }

@@ -1,7 +1,9 @@
 import cores
 import sim
 import tasks
+import /tests/helpers { insert_unheld }
 import /tests/plain { Plain }
+import /tests/shared_counter { LockedCounter, SharedCounter }
 
 type Ending = returns | panics | runs_out_of_time | runs_out_of_memory
 
@@ -82,10 +84,8 @@ test "a hundred requests, of which half panic, give each reference back only onc
 test "a course is held until the stop, which wakes the core that took it" {
   sim.allow_panics(1)
   var registry = Registry.new(1)
+  a = insert_unheld(edit registry.cache, "A")
   with Courses = edit registry {
-    first = Courses.insert("A")
-    a = first.weak()
-    Courses.release(0, first)
     expect serve(() => {
       hold = Courses.find(0, a) else panic("no round has ended")
       expect Courses.park(0) == [] and Courses.cache.round() == 3
@@ -149,10 +149,8 @@ test "a request whose helper panics gives back its helpers' courses too" {
 
 test "a cleanup that runs again leaves a later request's reference alone" {
   var registry = Registry.new(1)
+  a = insert_unheld(edit registry.cache, "A")
   with Courses = edit registry {
-    first = Courses.insert("A")
-    a = first.weak()
-    Courses.release(0, first)
     earlier = Courses.find(0, a) else panic("no round has ended")
     Courses.give_back(earlier.key)
 
@@ -201,10 +199,8 @@ test "requests that end at the same time keep what they hold, and leave nothing 
   sim.allow_panics(2)
   simulate(only: [], () => {
     var registry = Registry.new(3)
+    a = insert_unheld(edit registry.cache, "A")
     with Courses = edit registry {
-      first = Courses.insert("A")
-      a = first.weak()
-      Courses.release(0, first)
       freed =
         cores.map([0, 1, 2], core => work(core, a, if core == 0 { :returns } else { :panics }))
       expect freed.flat_map(names => names) == ["A"]
@@ -214,38 +210,21 @@ test "requests that end at the same time keep what they hold, and leave nothing 
   })
 }
 
-// Shares a counter of one core, and gives its Refs straight to requests.
-shared port Bare = BareCounter { insert, find, release, park, has }
-
-type BareCounter { cache: Refcache<Text> }
-
-fn BareCounter.insert(edit self, name: Str) -> Ref<Text> { @cache.insert(name) }
-
-fn BareCounter.find(edit self, course: Weak<Text>) -> Ref<Text> {
-  :found(ref) = @cache.lookup(0, course) else panic("the course is held")
-  ref
-}
-
-fn BareCounter.release(edit self, take ref: Ref<Text>) { @cache.release(0, ref) }
-
-fn BareCounter.park(edit self) -> List<Text> { @cache.park(0) }
-
-fn BareCounter.has(self, course: Weak<Text>) -> Bool { @cache.has(course) }
-
 test "a plain reference that's lost in any kind of stop keeps its course" {
   ending = each(Ending.panics, :runs_out_of_time, :runs_out_of_memory)
   sim.allow_panics(1)
-  with Bare = BareCounter { cache: Refcache.new(1) } {
-    first = Bare.insert("A")
+  with SharedCounter = LockedCounter.new(1) {
+    first = SharedCounter.insert("A")
     a = first.weak()
     expect serve(() => {
-      ref = Bare.find(a)
+      ref = SharedCounter.lookup(0, a) else panic("A is held")
       end_request(ending)
-      Bare.release(ref)
+      SharedCounter.release(0, ref)
     }) == ending
 
-    Bare.release(first)
-    expect Bare.park() == [] and Bare.has(a)
+    SharedCounter.release(0, first)
+    SharedCounter.park(0)
+    expect SharedCounter.freed_so_far() == [] and SharedCounter.has(a)
   }
 }
 
@@ -317,9 +296,7 @@ test "any requests, with any endings, give back just what they took" (requests: 
   var registry = Registry.new(2), plain = Plain.new(2, 64), catalog = List<Weak<Text>>()
   for number, request in requests {
     // Each request brings a new course, which nothing but requests will hold.
-    first = registry.cache.insert("{number}")
-    catalog.push(first.weak())
-    registry.cache.release(0, first)
+    catalog.push(insert_unheld(edit registry.cache, "{number}"))
     plain.insert(number)
     plain.change(0, number, -1)
 

@@ -2,6 +2,7 @@
 
 import random
 import refcache { Ref, Refcache, Weak }
+import ./support { check_that, fail_check }
 
 const cores = 64
 const requests_per_flush = 2000
@@ -21,22 +22,16 @@ const loads: List<Load> = [
   },
 ]
 
-data Wrong { what: Text }
-
-fn check_that(is_right: Bool, what: Str) {
-  if not is_right { fail Wrong { what } }
-}
-
 // Each request looks a course up, and drops the reference that an earlier request took.
 fn serve(edit cache: Refcache<Int>, edit held: [Ref<Int>], wanted: [Weak<Int>]) {
   for _ in 0..rounds {
     for core in 0..cores {
       for n, course in wanted[core * requests_per_flush..][..requests_per_flush] {
-        :found(ref) = cache.lookup(core, course) else panic("the catalog holds every course")
+        :found(ref) = cache.lookup(core, course) else fail_check("a held course is gone")
         cache.release(core, replace(edit held[n % 256], ref))
       }
 
-      if cache.flush(core).size > 0 { panic("the catalog holds every course") }
+      check_that(cache.flush(core).is_empty(), "a held course was freed")
     }
   }
 }

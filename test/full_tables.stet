@@ -2,6 +2,7 @@
 
 import random
 import refcache { Ref, Refcache, Weak }
+import ./support { best_times, check_that, fail_check }
 
 const requests = 1_000_000
 const requests_per_flush = 2000
@@ -20,12 +21,12 @@ fn open_courses(table_size: Size, courses: Size) -> (Refcache<Int>, List<Weak<In
 }
 
 inline fn find(edit cache: Refcache<Int>, course: Weak<Int>) -> Ref<Int> {
-  :found(ref) = cache.lookup(0, course) else panic("no course is freed")
+  :found(ref) = cache.lookup(0, course) else fail_check("a held course is gone")
   ref
 }
 
 fn flush(edit cache: Refcache<Int>) {
-  if cache.flush(0).size > 0 { panic("no course is freed") }
+  check_that(cache.flush(0).is_empty(), "a held course was freed")
 }
 
 // 30% of requests go to rarely used courses. Each drops the reference that was taken eight requests
@@ -48,45 +49,49 @@ fn serve_long_tail(table_size: Size) -> Int {
 }
 
 // Times visits to one course after another, beside some entries that don't add up to zero.
-fn time_visits(table_size: Size, nonzero_entries: Size) -> Duration {
-  var (cache, catalog) = open_courses(table_size, 4 * table_size)
-  var best = 1h
-  for _ in 0..5 {
-    for course in catalog[..nonzero_entries] { find(edit cache, course).forget() }
-    visited = catalog[nonzero_entries..]
-    start = Clock.monotonic()
-    for n in 0..requests {
-      ref = find(edit cache, visited[n % visited.size])
-      cache.release(0, ref)
-    }
-
-    best = min(best, Clock.monotonic() - start)
-    flush(edit cache)
+fn time_visits(edit cache: Refcache<Int>, catalog: [Weak<Int>], nonzero_entries: Size) -> Duration {
+  for course in catalog[..nonzero_entries] { find(edit cache, course).forget() }
+  visited = catalog[nonzero_entries..]
+  start = Clock.monotonic()
+  for n in 0..requests {
+    ref = find(edit cache, visited[n % visited.size])
+    cache.release(0, ref)
   }
 
-  best
+  time = Clock.monotonic() - start
+  flush(edit cache)
+  time
 }
 
 // With half of the table staying pending, making room clears the least and keeps the most. If it
 // cleared less, or each zero cost a pass, a large table would take thousands of times as long.
-fn makes_room_in_time(table_size: Size) -> Bool {
-  all_zeros = time_visits(table_size, 0)
-  half_zeros = time_visits(table_size, table_size / 2)
-  one_zero = time_visits(table_size, table_size - 1)
+fn check_making_room(table_size: Size) {
+  var (cache, catalog) = open_courses(table_size, 4 * table_size)
+  times = best_times(5, [0, table_size / 2, table_size - 1], nonzero_entries => {
+    time_visits(edit cache, catalog, nonzero_entries)
+  })
+
+  (all_zeros, half_zeros, one_zero) = (times[0], times[1], times[2])
   Console.print(
     "a million visits in tables of {table_size}: {all_zeros} from empty, {half_zeros} half full, {one_zero} nearly full"
   )
 
-  max(half_zeros, one_zero) <= all_zeros * 10
+  check_that(max(half_zeros, one_zero) <= all_zeros * 10, "making room in {table_size} is too slow")
 }
 
-fn main() -> u8 {
+fn main() {
   _ = serve_long_tail(16)
   _ = serve_long_tail(24)
 
   // At most 16 entries aren't zero: 8 for references that are held, and 8 for releases of those
   // that were held at the last flush. So a table of 32 is never emptied early.
   max_writes = 16 * requests / requests_per_flush
-  writes_rarely = [32, 64].all(table_size => serve_long_tail(table_size) <= max_writes)
-  if writes_rarely and [64, 4096, 100_000].all(size => makes_room_in_time(size)) { 0 } else { 1 }
+  for table_size in [32, 64] {
+    check_that(
+      serve_long_tail(table_size) <= max_writes,
+      "a table of {table_size} writes too often",
+    )
+  }
+
+  for table_size in [64, 4096, 100_000] { check_making_room(table_size) }
 }

@@ -1,6 +1,7 @@
 // Shows that ten thousand parked cores don't slow the two that are awake.
 
 import refcache { Refcache }
+import ./support { best_times, check_that }
 
 const turns = 1_000_000
 
@@ -13,26 +14,21 @@ fn time_turns(parked_cores: Size) -> Duration {
   start = Clock.monotonic()
   for _ in 0..turns {
     cache.release(1, cache.acquire(0, course))
-    if cache.flush(0).size + cache.flush(1).size > 0 { panic("the course is held") }
+    check_that(cache.flush(0).size + cache.flush(1).size == 0, "a held course was freed")
   }
 
   time = Clock.monotonic() - start
-  if cache.round() != turns + 1 { panic("each turn ends one round") }
-  if cache.shared_total(course.weak()) != 1 { panic("the course has one reference") }
+  check_that(cache.round() == turns + 1, "each turn didn't end one round")
+  check_that(cache.shared_total(course.weak()) == 1, "the course's total isn't 1")
   course.forget()
   time
 }
 
-fn main() -> u8 {
-  // The best of several runs leaves out what else the machine was doing.
-  var alone = time_turns(0), crowded = time_turns(10_000)
-  for _ in 0..9 {
-    alone = min(alone, time_turns(0))
-    crowded = min(crowded, time_turns(10_000))
-  }
-
+fn main() {
+  times = best_times(10, [0, 10_000], time_turns)
+  (alone, crowded) = (times[0], times[1])
   Console.print("a million rounds take {alone} alone, and {crowded} beside 10,000 parked cores")
 
   // A round that visited the parked cores would take about a hundred times as long.
-  if crowded <= alone * 3 { 0 } else { 1 }
+  check_that(crowded <= alone * 3, "parked cores slow a round")
 }

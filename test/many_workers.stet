@@ -1,17 +1,17 @@
 // Shows that finished workers hold no tables, and that a large table doesn't slow a short shift.
 
 import refcache { Refcache, Ref }
-import unix { Process }
+import ./support { best_times, check_that, peak_memory }
 
 fn work_a_shift(edit cache: Refcache<Text>, core: Int, course: Ref<Text>) {
   cache.release(core, cache.acquire(core, course))
-  if cache.park(core).size > 0 { panic("the course is held") }
+  check_that(cache.park(core).is_empty(), "a held course was freed")
 }
 
 fn check_untouched(cache: Refcache<Text>, course: Ref<Text>) {
-  if cache.round() != 1 or cache.waiting_for() != [0] { panic("round 1 waits for core 0 alone") }
-  if cache.shared_total(course.weak()) != 1 { panic("the course has one reference") }
-  if cache.shared_writes != 0 { panic("each shift's changes cancel out") }
+  check_that(cache.round() == 1 and cache.waiting_for() == [0], "the shifts changed the round")
+  check_that(cache.shared_total(course.weak()) == 1, "the course's total isn't 1")
+  check_that(cache.shared_writes == 0, "changes that cancel out made a shared write")
 }
 
 // Gives each of 100,000 workers a new core, one at a time. Returns the peak memory, in bytes.
@@ -23,11 +23,10 @@ fn peak_after_many_workers() -> Int {
     work_a_shift(edit cache, core, course)
   }
 
-  if cache.cores() != 100_001 { panic("cores never leave") }
+  check_that(cache.cores() == 100_001, "a core has left")
   check_untouched(cache, course)
   course.forget()
-  :ok(_, _, peak) = Process.resource_usage() else panic("a process can read its own memory use")
-  peak
+  peak_memory()
 }
 
 fn time_shifts(table_size: Size) -> Duration {
@@ -44,19 +43,15 @@ fn time_shifts(table_size: Size) -> Duration {
   time
 }
 
-fn main() -> u8 {
+fn main() {
   peak = peak_after_many_workers()
   Console.print("100,000 workers take {peak / 1_000_000} MB at the peak")
+  check_that(peak < 40_000_000, "finished workers take too much memory")
 
-  // The best of several runs leaves out what else the machine was doing.
-  var usual = 1h, large = 1h
-  for _ in 0..10 {
-    usual = min(usual, time_shifts(64))
-    large = min(large, time_shifts(100_000))
-  }
-
+  times = best_times(10, [64, 100_000], time_shifts)
+  (usual, large) = (times[0], times[1])
   Console.print("a million shifts take {usual} with tables of 64, and {large} with 100,000")
 
   // A shift that made or cleared a whole table would take thousands of times as long.
-  if peak < 40_000_000 and large <= usual * 3 { 0 } else { 1 }
+  check_that(large <= usual * 3, "a large table slows a shift")
 }

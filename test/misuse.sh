@@ -21,8 +21,8 @@ check() {
 }
 
 complain() {
-  echo "$1"
-  cat "$folder/report"
+  echo "check failed: $1" >&2
+  cat "$folder/report" >&2
   exit 1
 }
 

@@ -4,8 +4,8 @@
 import cores
 import refcache { Weak }
 import tasks
-import unix { Process }
 import /demo/courses { Courses, Hold, Registry }
+import ./support { check_that, fail_check, peak_memory }
 
 const workers = [0, 1, 2]
 const limits = tasks.Limits { cpu: :total(100ms), memory: 1 << 20 }
@@ -15,7 +15,7 @@ const limits = tasks.Limits { cpu: :total(100ms), memory: 1 << 20 }
 type Kind = returns | panics | churns | hoards
 
 fn find(core: Int, course: Weak<Text>) -> Hold {
-  Courses.find(core, course) else panic("the catalog holds the course")
+  Courses.find(core, course) else fail_check("a held course is gone")
 }
 
 fn request(kind: Kind, core: Int, course: Weak<Text>) {
@@ -40,17 +40,19 @@ fn serve(kind: Kind, requests_per_worker: Size) -> Int {
       }
     })
 
-    if workers.any(core => Courses.park(core).size > 0) { panic("a held course was freed") }
+    for core in workers {
+      check_that(Courses.park(core).is_empty(), "a held course was freed")
+    }
+
     Courses.release(0, first)
-    if Courses.park(0) != ["A"] { panic("a request that {kind.name} kept its course") }
+    check_that(Courses.park(0) == ["A"], "a request that {kind.name} kept its course")
   }
 
-  if registry.close().size > 0 { panic("the only course was freed") }
-  :ok(_, _, peak) = Process.resource_usage() else panic("a process can read its own memory use")
-  peak
+  check_that(registry.close().is_empty(), "a course is left at the end")
+  peak_memory()
 }
 
-fn main() -> u8 {
+fn main() {
   early_peak = max(serve(:returns, 1000), serve(:panics, 1000))
   growth = max(serve(:returns, 170_000), serve(:panics, 170_000)) - early_peak
   Console.print("a million more requests, of which half panic, add {growth / 1000} KB to the peak")
@@ -58,5 +60,5 @@ fn main() -> u8 {
   _ = serve(:hoards, 20)
 
   // Keeping 16 bytes for each request of either kind would add 8 MB.
-  if growth < 4_000_000 { 0 } else { 1 }
+  check_that(growth < 4_000_000, "requests that have ended still take memory")
 }

@@ -215,7 +215,7 @@ pub fn Refcache.get(self, ref: Ref<T>) -> edit T {
 // Takes another reference to an object, on this core, and wakes the core if it's parked.
 pub inline fn Refcache.acquire(edit self, core: Int, ref: Ref<T>) -> Ref<T> {
   require 0 <= core < @cores()
-  claim @has_counted(core, ref.weak(), 1, old self)
+  claim @has_counted_change(core, ref.weak(), 1, old self)
   claim result.weak() == ref.weak()
 
   @check_owner(ref)
@@ -227,7 +227,7 @@ pub inline fn Refcache.acquire(edit self, core: Int, ref: Ref<T>) -> Ref<T> {
 // took it.
 pub inline fn Refcache.release(edit self, core: Int, take ref: Ref<T>) {
   require 0 <= core < @cores()
-  claim @has_counted(core, ref.weak(), -1, old self)
+  claim @has_counted_change(core, ref.weak(), -1, old self)
 
   @check_owner(ref)
   @record(core, ref.weak(), -1)

@@ -254,7 +254,7 @@ pub spec fn Refcache.leaves_other_tables(self, core: Int, before: Refcache<T>) -
 
 // What `acquire` and `release` both do. The change is noted, with no write unless the core has to
 // make room, and the object has that many more references if the Ref was really held.
-pub spec fn Refcache.has_counted(
+pub spec fn Refcache.has_counted_change(
   self,
   core: Int,
   weak: Weak<T>,
